@@ -1,11 +1,12 @@
 // A q-digest: a summary of many scores that can still bound any score's rank.
 import ./span { Span }
-import ./tree { Tree, maybe_above, surely_above, total }
+import ./tree { Tree, depth_sum, is_thin, maybe_above, ranges, surely_above, total }
 
 pub const max_score = 999_999
 const all_scores = Span { start: 0, end: max_score + 1 }
 
 pub type Score = Int where 0 <= it <= max_score
+pub type SizeLimit = Size where it >= 1
 
 // A number that's known to be from `low` to `high`, including both.
 pub data Bounds { low: Int, high: Int }
@@ -13,10 +14,12 @@ pub data Bounds { low: Int, high: Int }
 pub type Digest {
   root: Tree,
   pub readonly players: Size,
+  pub readonly limit: SizeLimit,  // the most ranges that it has once it's compressed
   // The scores that it stands for. Only proofs can see them, and they take no memory.
   pub readonly scores: ProofOnly<List<Score>>,
 }
   claim @players == @scores.size and @players == total(@root)
+  claim is_thin(@root, all_scores, range_cap(@players, @limit))
   claim every mark: Int {
     surely_above(@root, all_scores, mark) <= count_above(@scores, mark)
   }
@@ -26,12 +29,16 @@ pub type Digest {
 
 pub spec fn count_above(scores: [Score], mark: Int) -> Int { scores.count(score => score > mark) }
 
-pub fn Digest.of(scores: [Score]) -> Digest {
-  claim result.scores == scores
+// The most players that folding may put in one range. It's enough for any digest to fit its limit.
+pub fn range_cap(players: Size, limit: SizeLimit) -> Size { 4 * players / limit }
+
+// Returns an exact digest, which isn't compressed yet.
+pub fn Digest.of(scores: [Score], limit: SizeLimit) -> Digest {
+  claim result.scores == scores and result.limit == limit
 
   var root = Tree.empty
   for at, score in scores {
-    invariant total(root) == at
+    invariant total(root) == at and is_thin(root, all_scores, 0)
     invariant every mark: Int {
       surely_above(root, all_scores, mark) == count_above(scores[..at], mark)
     }
@@ -43,7 +50,33 @@ pub fn Digest.of(scores: [Score]) -> Digest {
     root.insert(all_scores, score)
   }
 
-  Digest { root, players: scores.size, scores: proof_only(scores) }
+  proof tree.thin_at_higher_cap(root, all_scores, 0, range_cap(scores.size, limit))
+  Digest { root, players: scores.size, limit, scores: proof_only(scores) }
+}
+
+pub fn Digest.range_count(self) -> Size {
+  claim result == ranges(@root)
+
+  @root.range_count()
+}
+
+// Folds thinly populated ranges into wider ones until the digest fits its limit.
+pub fn Digest.compress(edit self) {
+  claim total(@root) == total(old @root) and @players == old @players
+  claim @scores == old @scores and @limit == old @limit
+  claim ranges(@root) <= @limit
+  claim terminates
+
+  // A threshold well below the cap is usually enough, and leaves tighter bounds.
+  cap = range_cap(@players, @limit)
+  var threshold = cap / 4
+  while @root.range_count() > @limit {
+    decreases (cap - threshold, depth_sum(@root))
+
+    proof tree.folded_fits(@root, @limit)
+    @root.fold(all_scores, threshold)
+    threshold = min(threshold + threshold / 8 + 1, cap)
+  }
 }
 
 // The best score has rank 1, and equal scores share a rank.
@@ -51,6 +84,10 @@ pub fn Digest.rank(self, score: Score) -> Bounds {
   claim result.low <= 1 + count_above(@scores, score) <= result.high
   claim 1 <= result.low and result.high <= @players + 1
 
+  // The bounds are close: a score is in 20 ranges that are wider than itself, at most.
+  claim result.high - result.low <= 20 * (4 * @players / @limit)
+
+  proof tree.doubt_is_small(@root, all_scores, 20, range_cap(@players, @limit), score)
   above = @root.players_above(all_scores, score)
   Bounds { low: above.least + 1, high: above.most + 1 }
 }

@@ -1,8 +1,10 @@
+import random
+
 fn exactly(number: Int) -> Bounds { Bounds { low: number, high: number } }
 fn true_rank(scores: [Score], score: Score) -> Int { 1 + scores.count(other => other > score) }
 
 test "equal scores share a rank" {
-  digest = Digest.of([50, 70, 0, 70, max_score])
+  digest = Digest.of([50, 70, 0, 70, max_score], 10)
   expect digest.rank(max_score) == exactly(1)
   expect digest.rank(70) == exactly(2)
   expect digest.rank(69) == exactly(4)
@@ -10,9 +12,58 @@ test "equal scores share a rank" {
 }
 
 test "any score is first when nobody has played" (score: Score) {
-  expect Digest.of([]).rank(score) == exactly(1)
+  expect Digest.of([], 10).rank(score) == exactly(1)
 }
 
 test "ranks are exact while nothing is folded" (scores: List<Score>, score: Score) {
-  expect Digest.of(scores).rank(score) == exactly(true_rank(scores, score))
+  expect Digest.of(scores, 10).rank(score) == exactly(true_rank(scores, score))
+}
+
+fn compressed(scores: [Score], limit: SizeLimit) -> Digest {
+  var digest = Digest.of(scores, limit)
+  digest.compress()
+  digest
+}
+
+// Half of them are bunched low, with many ties, and the rest are spread over every score.
+fn lumpy_scores(seed: Int, count: Size) -> List<Score> {
+  var rng = random.new(seed)
+  List.filled_by(count, at => rng.between(0, if at % 2 == 0 { 40 } else { max_score }))
+}
+
+test "a crowded score keeps its own range, while four stragglers fold into the widest" {
+  digest = compressed(List.filled(20, Score(500)) + [900_000, 900_001, 900_002, 900_003], 4)
+  expect digest.players == 24 and digest.range_count() == 2
+  expect digest.rank(500) == Bounds { low: 1, high: 5 }
+  expect digest.rank(499) == Bounds { low: 21, high: 25 }
+}
+
+test "a digest that fits is left alone" (scores: List<Score>) {
+  limit = scores.size + 1
+  expect compressed(scores, limit).root == Digest.of(scores, limit).root
+}
+
+test "one range is enough for the two most distant scores" {
+  digest = compressed([0, max_score], 1)
+  expect digest.range_count() == 1
+  expect digest.rank(5) == Bounds { low: 1, high: 3 }
+}
+
+test "a compressed digest fits, and still bounds every rank" (seed: Int, count: u8, room: u8) {
+  scores = lumpy_scores(seed, count)
+  digest = compressed(scores, Int(room) + 1)
+  expect digest.range_count() <= Int(room) + 1
+  expect digest.root.players_above(all_scores, -1).least == scores.size
+  for score in scores {
+    rank = digest.rank(score)
+    expect rank.low <= true_rank(scores, score) <= rank.high
+  }
+}
+
+test "500 ranges rank 5,000 players to within 3%" {
+  scores = lumpy_scores(1, 5000)
+  digest = compressed(scores, 500)
+  for score in scores[..200] {
+    expect digest.rank(score).high - digest.rank(score).low <= 150
+  }
 }

@@ -4,6 +4,8 @@
 // halves of that range. Nodes don't store their ranges, so each function is given the root's.
 import ./span { Span }
 
+part proofs/tree
+
 pub type Tree = empty | node(count: Size, lower: Tree, upper: Tree)
 
 // The least and the most that a number of players can be.
@@ -36,6 +38,39 @@ pub spec fn maybe_above(tree: Tree, range: Span, mark: Int) -> Int {
   here + maybe_above(lower, range.lower_half(), mark) + maybe_above(upper, range.upper_half(), mark)
 }
 
+// The ranges that hold any players. The other nodes are only the way to them.
+pub spec fn ranges(tree: Tree) -> Int {
+  claim result >= 0
+
+  :node(count, lower, upper) = tree else return 0
+  min(count, 1) + ranges(lower) + ranges(upper)
+}
+
+// No range of several scores holds more than `cap` players.
+pub spec fn is_thin(tree: Tree, range: Span, cap: Int) -> Bool {
+  :node(count, lower, upper) = tree else return true
+  (range.length() <= 1 or count <= cap)
+    and is_thin(lower, range.lower_half(), cap)
+    and is_thin(upper, range.upper_half(), cap)
+}
+
+// Every range whose halves hold any players has more than `threshold` together with them.
+pub spec fn is_folded(tree: Tree, threshold: Int) -> Bool {
+  :node(count, lower, upper) = tree else return true
+  in_halves = lower.own_count() + upper.own_count()
+  (in_halves == 0 or count + in_halves > threshold)
+    and is_folded(lower, threshold)
+    and is_folded(upper, threshold)
+}
+
+// How many levels below the root the players are, added up.
+pub spec fn depth_sum(tree: Tree) -> Int {
+  claim result >= 0
+
+  :node(_, lower, upper) = tree else return 0
+  total(lower) + total(upper) + depth_sum(lower) + depth_sum(upper)
+}
+
 // Counts one more player, in the leaf for exactly this score.
 pub fn Tree.insert(edit self, range: Span, score: Int) {
   proved require range.has(score)
@@ -49,6 +84,8 @@ pub fn Tree.insert(edit self, range: Span, score: Int) {
     maybe_above(self, range, mark)
       == maybe_above(old self, range, mark) + if score > mark { 1 } else { 0 }
   }
+
+  claim if is_thin(old self, range, 0) { is_thin(self, range, 0) }
 
   if self is :empty { self = :node(0, :empty, :empty) }
   :node(count, lower, upper) = edit self else panic("the node was just made")
@@ -72,4 +109,52 @@ pub fn Tree.players_above(self, range: Span, mark: Int) -> Tally {
     least: in_lower.least + in_upper.least + if range.start > mark { count } else { 0 },
     most: in_lower.most + in_upper.most + if range.end - 1 > mark { count } else { 0 },
   }
+}
+
+pub fn Tree.range_count(self) -> Size {
+  claim result == ranges(self)
+
+  :node(count, lower, upper) = self else return 0
+  min(count, 1) + lower.range_count() + upper.range_count()
+}
+
+// Goes up the tree once. Wherever a range and its two halves hold at most `threshold` players
+// between them, the halves' players move into the whole range.
+pub fn Tree.fold(edit self, range: Span, threshold: Size) {
+  claim total(self) == total(old self)
+  claim every mark: Int {
+    surely_above(self, range, mark) <= surely_above(old self, range, mark)
+  }
+
+  claim every mark: Int {
+    maybe_above(self, range, mark) >= maybe_above(old self, range, mark)
+  }
+
+  claim every cap: Int {
+    if cap >= threshold and is_thin(old self, range, cap) { is_thin(self, range, cap) }
+  }
+
+  // It makes progress unless there's nothing left to fold.
+  claim depth_sum(self) <= depth_sum(old self)
+  claim depth_sum(self) < depth_sum(old self) or (self == old self and is_folded(self, threshold))
+
+  :node(count, lower, upper) = edit self else return
+  lower.fold(range.lower_half(), threshold)
+  upper.fold(range.upper_half(), threshold)
+  in_halves = lower.own_count() + upper.own_count()
+  if in_halves > 0 and count + in_halves <= threshold {
+    count += in_halves
+    lower.clear_own_count()
+    upper.clear_own_count()
+  }
+}
+
+fn Tree.own_count(self) -> Size {
+  if self is :node(count, _, _) { count } else { 0 }
+}
+
+fn Tree.clear_own_count(edit self) {
+  :node(count, lower, upper) = edit self else return
+  count = 0
+  if lower is :empty and upper is :empty { self = :empty }
 }

@@ -1,0 +1,43 @@
+part of tree
+
+pub proof fn thin_at_higher_cap(tree: Tree, range: Span, cap: Int, higher: Int) {
+  require is_thin(tree, range, cap), cap <= higher
+  claim is_thin(tree, range, higher)
+
+  if tree is :node(_, lower, upper) {
+    thin_at_higher_cap(lower, range.lower_half(), cap, higher)
+    thin_at_higher_cap(upper, range.upper_half(), cap, higher)
+  }
+}
+
+// Only the ranges on the way down to the mark leave any doubt, and there's one on each level.
+pub proof fn doubt_is_small(tree: Tree, range: Span, levels: Int, cap: Int, mark: Int) {
+  require is_thin(tree, range, cap), cap >= 0, 0 <= levels <= 20, range.length() <= 1 << levels
+  claim maybe_above(tree, range, mark) - surely_above(tree, range, mark)
+    <= if range.start <= mark < range.end - 1 { levels * cap } else { 0 }
+
+  if tree is :node(_, lower, upper) {
+    doubt_is_small(lower, range.lower_half(), max(levels - 1, 0), cap, mark)
+    doubt_is_small(upper, range.upper_half(), max(levels - 1, 0), cap, mark)
+  }
+}
+
+// Each pair of halves that's left has more than `threshold` players with its parent, and a player
+// is in two such families at most.
+proof fn folded_is_small(tree: Tree, threshold: Int) {
+  require is_folded(tree, threshold), threshold >= 0
+  claim (threshold + 1) * (ranges(tree) - min(tree.own_count(), 1))
+    <= 4 * total(tree) - 2 * tree.own_count()
+
+  if tree is :node(_, lower, upper) {
+    folded_is_small(lower, threshold)
+    folded_is_small(upper, threshold)
+  }
+}
+
+pub proof fn folded_fits(tree: Tree, limit: Int) {
+  require limit >= 1
+  claim if is_folded(tree, 4 * total(tree) / limit) { ranges(tree) <= limit }
+
+  if is_folded(tree, 4 * total(tree) / limit) { folded_is_small(tree, 4 * total(tree) / limit) }
+}
