@@ -1,6 +1,6 @@
 // A q-digest: a summary of many scores that can still bound any score's rank.
 import ./span { Span }
-import ./tree { Tree, depth_sum, is_thin, maybe_above, ranges, surely_above, total }
+import ./tree { Tree, depth_sum, fullest, maybe_above, ranges, surely_above, total }
 
 pub const max_score = 999_999
 const all_scores = Span { start: 0, end: max_score + 1 }
@@ -19,7 +19,7 @@ pub type Digest {
   pub readonly scores: ProofOnly<List<Score>>,
 }
   claim @players == @scores.size and @players == total(@root)
-  claim is_thin(@root, all_scores, range_cap(@players, @limit))
+  claim fullest(@root, all_scores) <= range_cap(@players, @limit)
   claim every mark: Int {
     surely_above(@root, all_scores, mark) <= count_above(@scores, mark)
   }
@@ -38,7 +38,7 @@ pub fn Digest.of(scores: [Score], limit: SizeLimit) -> Digest {
 
   var root = Tree.empty
   for at, score in scores {
-    invariant total(root) == at and is_thin(root, all_scores, 0)
+    invariant total(root) == at and fullest(root, all_scores) == 0
     invariant every mark: Int {
       surely_above(root, all_scores, mark) == count_above(scores[..at], mark)
     }
@@ -50,8 +50,28 @@ pub fn Digest.of(scores: [Score], limit: SizeLimit) -> Digest {
     root.insert(all_scores, score)
   }
 
-  proof tree.thin_at_higher_cap(root, all_scores, 0, range_cap(scores.size, limit))
   Digest { root, players: scores.size, limit, scores: proof_only(scores) }
+}
+
+// Returns a digest of both sets of scores, which isn't compressed yet.
+pub fn Digest.plus(self, other: Digest) -> Digest {
+  claim result.scores == @scores + other.scores
+  claim result.limit == min(@limit, other.limit)
+
+  players = @players + other.players
+  limit = min(@limit, other.limit)
+  var root = @root
+  root.add(other.root, all_scores)
+
+  // These two steps make the proof much quicker.
+  prove every mark: Int {
+    count_above(@scores + other.scores, mark)
+      == count_above(@scores, mark) + count_above(other.scores, mark)
+  }
+
+  prove 4 * @players / @limit + 4 * other.players / other.limit <= 4 * players / limit
+
+  Digest { root, players, limit, scores: proof_only(@scores + other.scores) }
 }
 
 pub fn Digest.range_count(self) -> Size {

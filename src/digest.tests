@@ -67,3 +67,23 @@ test "500 ranges rank 5,000 players to within 3%" {
     expect digest.rank(score).high - digest.rank(score).low <= 150
   }
 }
+
+test "adding exact digests is like digesting all their scores" (a: List<Score>, b: List<Score>) {
+  expect Digest.of(a, 9).plus(Digest.of(b, 5)).root == Digest.of(a + b, 5).root
+}
+
+test "ranks stay bounded through many merges" (seed: u8, parts: List<u8>, room: u8) {
+  var digest = Digest.of([], Int(room) + 1), scores = List<Score>()
+  for at, count in parts.first_items(6) {
+    more = lumpy_scores(Int(seed) + at, count / 4)
+    digest = digest.plus(compressed(more, digest.limit))
+    digest.compress()
+    scores += more
+  }
+
+  expect digest.players == scores.size and digest.range_count() <= digest.limit
+  for score in scores {
+    rank = digest.rank(score)
+    expect rank.low <= true_rank(scores, score) <= rank.high
+  }
+}

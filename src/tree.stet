@@ -46,12 +46,13 @@ pub spec fn ranges(tree: Tree) -> Int {
   min(count, 1) + ranges(lower) + ranges(upper)
 }
 
-// No range of several scores holds more than `cap` players.
-pub spec fn is_thin(tree: Tree, range: Span, cap: Int) -> Bool {
-  :node(count, lower, upper) = tree else return true
-  (range.length() <= 1 or count <= cap)
-    and is_thin(lower, range.lower_half(), cap)
-    and is_thin(upper, range.upper_half(), cap)
+// The most players in any range of several scores.
+pub spec fn fullest(tree: Tree, range: Span) -> Int {
+  claim result >= 0
+
+  :node(count, lower, upper) = tree else return 0
+  in_halves = max(fullest(lower, range.lower_half()), fullest(upper, range.upper_half()))
+  if range.length() > 1 { max(count, in_halves) } else { in_halves }
 }
 
 // Every range whose halves hold any players has more than `threshold` together with them.
@@ -85,7 +86,7 @@ pub fn Tree.insert(edit self, range: Span, score: Int) {
       == maybe_above(old self, range, mark) + if score > mark { 1 } else { 0 }
   }
 
-  claim if is_thin(old self, range, 0) { is_thin(self, range, 0) }
+  claim fullest(self, range) == fullest(old self, range)
 
   if self is :empty { self = :node(0, :empty, :empty) }
   :node(count, lower, upper) = edit self else panic("the node was just made")
@@ -96,6 +97,29 @@ pub fn Tree.insert(edit self, range: Span, score: Int) {
   } else {
     upper.insert(range.upper_half(), score)
   }
+}
+
+// Adds another tree's counts to this one's, range by range.
+pub fn Tree.add(edit self, other: Tree, range: Span) {
+  claim total(self) == total(old self) + total(other)
+  claim every mark: Int {
+    surely_above(self, range, mark)
+      == surely_above(old self, range, mark) + surely_above(other, range, mark)
+  }
+
+  claim every mark: Int {
+    maybe_above(self, range, mark)
+      == maybe_above(old self, range, mark) + maybe_above(other, range, mark)
+  }
+
+  claim fullest(self, range) <= fullest(old self, range) + fullest(other, range)
+
+  :node(other_count, other_lower, other_upper) = other else return
+  if self is :empty { self = :node(0, :empty, :empty) }
+  :node(count, lower, upper) = edit self else panic("the node was just made")
+  count += other_count
+  lower.add(other_lower, range.lower_half())
+  upper.add(other_upper, range.upper_half())
 }
 
 pub fn Tree.players_above(self, range: Span, mark: Int) -> Tally {
@@ -130,9 +154,7 @@ pub fn Tree.fold(edit self, range: Span, threshold: Size) {
     maybe_above(self, range, mark) >= maybe_above(old self, range, mark)
   }
 
-  claim every cap: Int {
-    if cap >= threshold and is_thin(old self, range, cap) { is_thin(self, range, cap) }
-  }
+  claim fullest(self, range) <= max(fullest(old self, range), threshold)
 
   // It makes progress unless there's nothing left to fold.
   claim depth_sum(self) <= depth_sum(old self)

@@ -1,18 +1,8 @@
 part of tree
 
-pub proof fn thin_at_higher_cap(tree: Tree, range: Span, cap: Int, higher: Int) {
-  require is_thin(tree, range, cap), cap <= higher
-  claim is_thin(tree, range, higher)
-
-  if tree is :node(_, lower, upper) {
-    thin_at_higher_cap(lower, range.lower_half(), cap, higher)
-    thin_at_higher_cap(upper, range.upper_half(), cap, higher)
-  }
-}
-
 // Only the ranges on the way down to the mark leave any doubt, and there's one on each level.
 pub proof fn doubt_is_small(tree: Tree, range: Span, levels: Int, cap: Int, mark: Int) {
-  require is_thin(tree, range, cap), cap >= 0, 0 <= levels <= 20, range.length() <= 1 << levels
+  require fullest(tree, range) <= cap, 0 <= levels <= 20, range.length() <= 1 << levels
   claim maybe_above(tree, range, mark) - surely_above(tree, range, mark)
     <= if range.start <= mark < range.end - 1 { levels * cap } else { 0 }
 
