@@ -111,3 +111,64 @@ pub fn Digest.rank(self, score: Score) -> Bounds {
   above = @root.players_above(all_scores, score)
   Bounds { low: above.least + 1, high: above.most + 1 }
 }
+
+// Bounds the lowest score that wins a prize for the best `places` players. That's the score of the
+// player in the last of those places. Returns none if nobody is in that place.
+pub fn Digest.cutoff(self, places: Int) -> Bounds? {
+  claim (result is none) == (places < 1 or places > @players)
+  claim if result is some(range) {
+    every score: Score {
+      if is_cutoff(@scores, places, score) { range.low <= score <= range.high }
+    }
+  }
+
+  // From a player's side: no score below the range wins, and every score from its top up does.
+  claim if result is some(range) {
+    every score in 0..range.low { 1 + count_above(@scores, score) > places }
+  }
+
+  claim if result is some(range) {
+    every score in range.high..=max_score { 1 + count_above(@scores, score) <= places }
+  }
+
+  if places < 1 or places > @players { return none }
+  Bounds { low: @lowest_winner(places, :best), high: @lowest_winner(places, :worst) }
+}
+
+// Too few players beat this score to fill the places, but enough reach it.
+pub spec fn is_cutoff(scores: [Score], places: Int, score: Int) -> Bool {
+  count_above(scores, score) < places <= count_above(scores, score - 1)
+}
+
+type Case = best | worst
+
+spec fn rivals(root: Tree, score: Int, case: Case) -> Int {
+  match case {
+    :best => surely_above(root, all_scores, score)
+    :worst => maybe_above(root, all_scores, score)
+  }
+}
+
+// Finds the lowest score whose rank is within `places` in this case, by binary search.
+fn Digest.lowest_winner(self, places: Int, case: Case) -> Score {
+  claim result == 0 or rivals(@root, result - 1, case) >= places
+  claim result == max_score or rivals(@root, result, case) < places
+
+  var low = 0, high = max_score
+  while low < high {
+    invariant 0 <= low <= high <= max_score
+    invariant low == 0 or rivals(@root, low - 1, case) >= places
+    invariant high == max_score or rivals(@root, high, case) < places
+
+    middle = (low + high) / 2
+    above = @root.players_above(all_scores, middle)
+    ahead = match case {
+      :best => above.least
+      :worst => above.most
+    }
+
+    if ahead < places { high = middle } else { low = middle + 1 }
+  }
+
+  low
+}

@@ -87,3 +87,22 @@ test "ranks stay bounded through many merges" (seed: u8, parts: List<u8>, room: 
     expect rank.low <= true_rank(scores, score) <= rank.high
   }
 }
+
+test "a cutoff is the score in the last prize place" {
+  digest = Digest.of([50, 70, 0, 70, max_score], 10)
+  expect digest.cutoff(1) == exactly(max_score)
+  expect digest.cutoff(each(2, 3)) == exactly(70)
+  expect digest.cutoff(5) == exactly(0)
+  expect digest.cutoff(each(-1, 0, 6)) is none
+}
+
+test "a cutoff's range holds the true one, and only scores in doubt" (seed: Int, room: u8) {
+  scores = lumpy_scores(seed, 60).sorted().reversed()
+  digest = compressed(scores, Int(room) + 1)
+  for places in [1, 2, 30, 31, 59, 60] {
+    range = digest.cutoff(places) else panic("somebody is in each place")
+    expect range.low <= scores[places - 1] <= range.high
+    expect digest.rank(range.low).low <= places
+    expect range.high == 0 or digest.rank(range.high - 1).high > places
+  }
+}
