@@ -80,11 +80,13 @@ pub fn Digest.range_count(self) -> Size {
   @root.range_count()
 }
 
+pub spec fn Digest.fits(self) -> Bool { ranges(@root) <= @limit }
+
 // Folds thinly populated ranges into wider ones until the digest fits its limit.
 pub fn Digest.compress(edit self) {
   claim total(@root) == total(old @root) and @players == old @players
   claim @scores == old @scores and @limit == old @limit
-  claim ranges(@root) <= @limit
+  claim @fits()
   claim terminates
 
   // A threshold well below the cap is usually enough, and leaves tighter bounds.
