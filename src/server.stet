@@ -1,0 +1,132 @@
+// The rules that each server follows. They know nothing of the network: a server is told what
+// happened and when, and returns what it does about it.
+//
+// In each round, a server asks its partner for the other half's summary and merges that with its
+// own, while the partner does the same. If the partner stays silent it asks substitutes, and if the
+// whole half does, it goes on without them.
+import ./rounds { FleetSize, Round }
+import ./summary { ServerId, Summary }
+
+pub const retry_interval = 100ms
+
+pub type Tries = Size where it >= 1
+
+pub type Message =
+  | request(round: Size)  // Send me your half's summary for this round.
+  | busy(round: Size)     // I'm alive, and will send it when I get that far.
+  | reply(round: Size, Frozen<Summary>)
+
+pub type Action = send(to: ServerId, Message) | note(round: Size, Step)
+
+// What a server tells an onlooker about its progress.
+pub type Step =
+  | merged(from: ServerId)
+  | refused_overlap(from: ServerId)
+  | substituted(List<ServerId>)
+  | gave_up
+
+data Waiter { id: ServerId, round: Size }
+
+pub type Server {
+  id: ServerId,
+  rounds: List<Round>,
+  tries: Tries,  // how many requests in a row go unanswered before it asks someone else
+
+  // What it had at the start of each round so far. Slower servers still need the earlier ones.
+  summaries: List<Frozen<Summary>>,
+  waiters: List<Waiter> = [],
+  wave: Size = 0,
+  unanswered: Size = 0,
+
+  // When to call `wake`. It's none once the server has its answer.
+  pub readonly alarm: Duration? = 0s,
+}
+  claim @summaries.size >= 1
+  claim every kept in @summaries { kept.covered.has(@id) }
+
+pub fn Server.new(id: ServerId, fleet: FleetSize, own: Summary, tries: Tries) -> Server {
+  require own.covered.has(id)
+
+  Server { id, rounds: rounds.schedule(id, fleet), tries, summaries: [Frozen.of(own)] }
+}
+
+// Returns none until every round is over.
+pub fn Server.answer(self) -> Frozen<Summary>? {
+  claim if result is some(last) { last.covered.has(@id) }
+
+  @summaries.get(@rounds.size)
+}
+
+pub fn Server.wake(edit self, now: Duration) -> List<Action> {
+  var actions = List<Action>()
+  if @alarm is not some(due) or now < due { return actions }
+  if @unanswered >= @tries {
+    @wave += 1
+    @unanswered = 0
+    substitutes = @rounds[@round()].contacts(@id, @wave)
+    actions.push(
+      :note(@round(), if substitutes.is_empty() { :gave_up } else { :substituted(substitutes) })
+    )
+  }
+
+  @ask(now, edit actions)
+  actions
+}
+
+pub fn Server.receive(edit self, from: ServerId, message: Message, now: Duration) -> List<Action> {
+  var actions = List<Action>()
+  match message {
+    :request(round) => if @summaries.get(round) is some(kept) {
+      actions.push(:send(from, :reply(round, kept)))
+    } else {
+      @waiters.push_unique(Waiter { id: from, round })
+      actions.push(:send(from, :busy(round)))
+    }
+    :busy(round) => if round == @round() { @unanswered = 0 }
+    // A reply for an earlier round is a repeat, or came too late.
+    :reply(round, theirs) => if round == @round() and round < @rounds.size {
+      if @summaries[round].merge(theirs.value) is some(both) {
+        actions.push(:note(round, :merged(from)))
+        @finish_round(Frozen.of(both), edit actions)
+        @ask(now, edit actions)
+      } else {
+        actions.push(:note(round, :refused_overlap(from)))
+      }
+    }
+  }
+
+  actions
+}
+
+fn Server.round(self) -> Size { @summaries.size - 1 }
+
+// Sends this wave's requests, after finishing any round that has nobody left to ask.
+fn Server.ask(edit self, now: Duration, edit actions: List<Action>) {
+  while @round() < @rounds.size {
+    contacts = @rounds[@round()].contacts(@id, @wave)
+    if not contacts.is_empty() {
+      for to in contacts { actions.push(:send(to, :request(@round()))) }
+      @unanswered += 1
+      @alarm = now + retry_interval
+      return
+    }
+
+    @finish_round(@summaries[@round()], edit actions)
+  }
+
+  @alarm = none
+}
+
+fn Server.finish_round(edit self, outcome: Frozen<Summary>, edit actions: List<Action>) {
+  proved require outcome.covered.has(@id)
+
+  @summaries.push(outcome)
+  @wave = 0
+  @unanswered = 0
+  next = @round()
+  for waiter in @waiters {
+    if waiter.round == next { actions.push(:send(waiter.id, :reply(next, outcome))) }
+  }
+
+  @waiters.retain(waiter => waiter.round != next)
+}

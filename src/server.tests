@@ -1,0 +1,89 @@
+fn own(id: ServerId) -> Summary { Summary.of(id, [500], 8) }
+
+fn reply(round: Size, ids: [ServerId]) -> Message {
+  var all = own(ids[0])
+  for id in ids[1..] { all = all.merge(own(id)) else panic("the ids differ") }
+  :reply(round, Frozen.of(all))
+}
+
+fn shown(actions: [Action]) -> Text {
+  lines = actions.map(action => match action {
+    :send(to, :request(round)) => "ask {to} in {round}"
+    :send(to, :busy(round)) => "busy to {to} in {round}"
+    :send(to, :reply(round, sent)) => "{sent.covered.list()} to {to} in {round}"
+    :note(_, :merged(from)) => "merged {from}"
+    :note(_, :refused_overlap(from)) => "refused {from}"
+    :note(_, :substituted(ids)) => "try {ids}"
+    :note(_, :gave_up) => "gave up"
+  })
+
+  lines.join(", ")
+}
+
+fn Server.covers(self) -> List<ServerId>? { (try @answer()).covered.list() }
+
+// Server 0 of 4, which has sent its first request, and gives each contact two tries.
+fn started() -> Server {
+  var server = Server(0, 4, own(0), 2)
+  _ = server.wake(0s)
+  server
+}
+
+test "a lone server's answer is its own summary" {
+  var server = Server(0, 1, own(0), 2)
+  expect shown(server.wake(0s)) == ""
+  expect server.covers() == [0] and server.alarm is none
+}
+
+test "a server merges with one partner in each round" {
+  var server = Server(0, 4, own(0), 2)
+  expect shown(server.wake(0s)) == "ask 1 in 0"
+  expect shown(server.receive(1, reply(0, [1]), 10ms)) == "merged 1, ask 2 in 1"
+  expect server.covers() is none
+  expect shown(server.wake(100ms)) == ""
+  expect shown(server.receive(2, reply(1, [2, 3]), 105ms)) == "merged 2"
+  expect server.covers() == [0, 1, 2, 3] and server.alarm is none
+}
+
+test "a silent partner is asked again, then replaced, and at last done without" {
+  var server = started()
+  expect shown(server.wake(100ms)) == "ask 1 in 0"
+  expect shown(server.wake(200ms)) == "gave up, ask 2 in 1"
+  expect shown(server.wake(300ms)) == "ask 2 in 1"
+  expect shown(server.wake(400ms)) == "try [3], ask 3 in 1"
+  expect shown(server.receive(3, reply(1, [3]), 410ms)) == "merged 3"
+  expect server.covers() == [0, 3]
+}
+
+test "a busy partner isn't given up on" {
+  var server = started()
+  for turn in 1..10 {
+    _ = server.receive(1, :busy(0), 100ms * turn)
+    expect shown(server.wake(100ms * turn)) == "ask 1 in 0"
+  }
+}
+
+test "an early request is answered once, as soon as the server gets that far" {
+  var server = started()
+  for _ in 0..2 {
+    expect shown(server.receive(2, :request(1), 5ms)) == "busy to 2 in 1"
+  }
+
+  expect shown(server.receive(1, reply(0, [1]), 10ms)) == "merged 1, [0, 1] to 2 in 1, ask 2 in 1"
+}
+
+test "a late request gets that round's summary, which leaves out the asker" {
+  var server = started()
+  _ = server.receive(1, reply(0, [1]), 10ms)
+  _ = server.receive(2, reply(1, [2, 3]), 20ms)
+  expect shown(server.receive(1, :request(0), 30ms)) == "[0] to 1 in 0"
+}
+
+test "repeated and overlapping replies add nothing" {
+  var server = started()
+  _ = server.receive(1, reply(0, [1]), 10ms)
+  expect shown(server.receive(1, reply(0, [1]), 11ms)) == ""
+  expect shown(server.receive(2, reply(1, [1, 2]), 12ms)) == "refused 2"
+  _ = server.receive(3, reply(1, [2, 3]), 13ms)
+  expect server.answer()?.digest.players == 4
+}
