@@ -1,0 +1,101 @@
+import ./digest { Score, max_score }
+
+type SmallFleet = Size where 1 <= it <= 20
+type Millis = Int where 0 <= it <= 1500
+
+// Servers have different numbers of players, and some have none.
+fn scores_of(id: ServerId) -> List<Score> {
+  var rng = random.new(id)
+  List.filled_by(id * 5 % 7, at => rng.between(0, if at % 2 == 0 { 3 } else { max_score }))
+}
+
+fn play(fleet: Size, faults: Faults, seed: Int = 1, tries: Tries = 3) -> Outcome {
+  summaries = List.filled_by(fleet, id => Summary.of(id, scores_of(id), 24))
+  run(summaries, tries, faults, random.new(seed), (_, _, _) => {})
+}
+
+fn coverage(outcome: Outcome) -> List<List<ServerId>?> {
+  outcome.fates.map(fate => if fate is :answered(answer) { answer.covered.list() } else { none })
+}
+
+fn crashes_in(fleet: Size, drawn: [(u8, Millis)]) -> List<Crash> {
+  drawn.map(((id, ms)) => Crash { server: Int(id) % fleet, at: Duration.from_ms(ms) })
+}
+
+// Checks an answer against the raw scores of the servers that it lists.
+fn expect_truthful(answer: Summary) {
+  scores = answer.covered.list().flat_map(id => scores_of(id)).sorted().reversed()
+  expect answer.digest.players == scores.size and answer.digest.range_count() <= 24
+  for at in 0..scores.size by 5 {
+    rank = answer.digest.rank(scores[at])
+    expect rank.low <= 1 + scores.count(other => other > scores[at]) <= rank.high
+    expect answer.digest.cutoff(at + 1) is some(range) and range.low <= scores[at] <= range.high
+  }
+}
+
+test "with no faults, every answer covers the whole fleet" {
+  fleet = each(1..18)
+  everyone: List<ServerId> = List.filled_by(fleet, id => id)
+  for ids in coverage(play(fleet, Faults {})) { expect ids == everyone }
+}
+
+test "a substitute stands in for a crashed partner" {
+  outcome = play(4, Faults { crashes: [Crash { server: 2, at: 0s }] })
+  expect coverage(outcome) == [[0, 1, 3], [0, 1, 3], none, [0, 1, 3]]
+}
+
+test "a crashed server's scores live on if it had passed them along" {
+  outcome = play(4, Faults { crashes: [Crash { server: 2, at: 2ms }], max_delay: 1ms })
+  expect coverage(outcome) == [[0, 1, 2, 3], [0, 1, 2, 3], none, [0, 1, 2, 3]]
+}
+
+test "if every message is lost, each server answers for itself" {
+  outcome = play(3, Faults { loss: 100 })
+  expect coverage(outcome) == [[0], [1], [2]] and outcome.traffic.lost == outcome.traffic.sent
+}
+
+test "retries make up for lost and repeated messages" {
+  outcome = play(16, Faults { loss: 20, duplicates: 20 }, tries: 12)
+  expect outcome.traffic.lost > 0 and outcome.traffic.duplicated > 0
+  expect coverage(outcome).all(ids => ids?.size == 16)
+}
+
+test "on a sound network, each survivor's answer covers every survivor" (
+  fleet: SmallFleet,
+  drawn: List<(u8, Millis)>,
+  duplicates: Percent,
+  tries: u8,
+  seed: Int,
+) {
+  crashes = crashes_in(fleet, drawn)
+  outcome = play(fleet, Faults { crashes, duplicates, max_delay: 49ms }, seed, 1 + tries % 3)
+  survivors =
+    List.filled_by(fleet, id => id).filter(id => not crashes.any(crash => crash.server == id))
+  for id in survivors {
+    expect coverage(outcome)[id] is some(ids) and survivors.all(other => ids.has(other))
+  }
+}
+
+test "whatever fails, each survivor has a true answer, and no overlap is ever offered" (
+  fleet: SmallFleet,
+  drawn: List<(u8, Millis)>,
+  loss: Percent,
+  duplicates: Percent,
+  delay: Millis,
+  seed: Int,
+) {
+  crashes = crashes_in(fleet, drawn)
+  faults = Faults { crashes, loss, duplicates, max_delay: Duration.from_ms(1 + delay / 3) }
+  summaries = List.filled_by(fleet, id => Summary.of(id, scores_of(id), 24))
+  outcome = run(summaries, 3, faults, random.new(seed), (_, _, sighting) => {
+    expect sighting is not :step(_, :refused_overlap(_))
+  })
+
+  for id, fate in outcome.fates {
+    expect (fate is :crashed(_)) == crashes.any(crash => crash.server == id)
+    if fate is :answered(answer) {
+      expect answer.covered.has(id)
+      expect_truthful(answer.value)
+    }
+  }
+}
