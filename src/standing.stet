@@ -1,0 +1,61 @@
+// Percentiles and prizes, in the terms that players see.
+import ./digest { Bounds, Digest, Score, count_above }
+
+// Shares of the players are in hundredths of a percent.
+const everyone = 10_000
+
+pub type Share = Int where 1 <= it <= everyone
+pub type Places = Size where it >= 1
+pub type Prize = top_places(Places) | top_share(Share)
+
+// Bounds the share of the players who don't beat this score. Returns none if there are no players.
+pub fn percentile(known: Digest, score: Score) -> Bounds? {
+  claim (result is none) == (known.players == 0)
+  claim if result is some(share) {
+    spec not_ahead = known.scores.size - count_above(known.scores, score)
+    share.low * known.scores.size <= 10_000 * not_ahead <= share.high * known.scores.size
+  }
+
+  claim if result is some(share) { 0 <= share.low and share.high <= 10_000 }
+
+  players = known.players
+  if players == 0 { return none }
+  rank = known.rank(score)
+
+  // Rounding outward keeps the true share inside.
+  Bounds {
+    low: everyone * (players + 1 - rank.high) / players,
+    high: (everyone * (players + 1 - rank.low)).ceil_div(players),
+  }
+}
+
+// A share is rounded up to whole places, so that even a small field has a winner.
+pub fn Prize.places(self, players: Size) -> Int {
+  match self {
+    :top_places(places) => places
+    :top_share(share) => (players * share).ceil_div(everyone)
+  }
+}
+
+pub Prize is Shown {
+  fn text(self) -> Text {
+    match self {
+      :top_places(places) => "{places}"
+      :top_share(share) => "{percent_text(share).without_trailing_zeros()}%"
+    }
+  }
+}
+
+pub Prize is FromText {
+  misfit = "must be a number of places, or a share from 0.01% to 100%"
+
+  fn read(text: Str) -> Prize? {
+    number = text.strip_suffix("%") else return :top_places(try Places.of(try text.to_int()))
+    percent = try Percent.read(number)
+    :top_share(try Share.of(percent.units))
+  }
+}
+
+type Percent = Decimal(2)
+
+pub fn percent_text(hundredths: Int) -> Text { Percent.units(hundredths).text() }
