@@ -99,3 +99,15 @@ test "whatever fails, each survivor has a true answer, and no overlap is ever of
     }
   }
 }
+
+// The report relies on this to print one answer for all of them.
+test "servers with the same coverage have the same answer" (fleet: SmallFleet, seed: Int) {
+  outcome = play(fleet, Faults { loss: 30 }, seed)
+  answers = outcome.fates.filter_map(fate => if fate is :answered(answer) { answer } else { none })
+  for answer in answers {
+    first = answers.first_where(other => other.covered.list() == answer.covered.list()) else answer
+    for score in answer.covered.list().flat_map(id => scores_of(id)) {
+      expect first.digest.rank(score) == answer.digest.rank(score)
+    }
+  }
+}

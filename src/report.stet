@@ -1,0 +1,105 @@
+// Puts a run's outcome into words.
+import unicode
+import ./digest { Bounds, Score }
+import ./network { Outcome }
+import ./standing { Prize, percent_text, percentile }
+import ./summary { ServerId, Summary }
+import ./world { World }
+
+pub data Questions { scores: List<Score>, prizes: List<Prize> }
+
+pub fn overview(outcome: Outcome) -> Text {
+  traffic = outcome.traffic
+  crashed = ids(outcome.fates.size).filter(id => outcome.fates[id] is :crashed(_))
+  var text = "Messages: {traffic.sent.with_commas()} sent, {traffic.lost.with_commas()} lost, "
+  text.add("{traffic.duplicated.with_commas()} duplicated\n")
+  text.add("Crashed: {if crashed.is_empty() { "none" } else { servers(crashed) }}\n")
+  if crashed.size == outcome.fates.size { return text + "No server is left to answer.\n" }
+  text + "The last answer was ready after {outcome.last_answer_at}.\n"
+}
+
+data Group { holders: List<ServerId>, answer: Frozen<Summary> }
+
+// Gives each different answer once, with the most complete first. Servers that cover the same
+// servers made the same merges, so their answers are the same.
+pub fn answers(outcome: Outcome, world: World, questions: Questions) -> Text {
+  var by_coverage = Map<List<u64>, Group>()
+  for id, fate in outcome.fates {
+    :answered(answer) = fate else continue
+    by_coverage.get_or_insert(answer.covered.key(), Group { holders: [], answer }).holders.push(id)
+  }
+
+  var text = ""
+  for group in by_coverage.values().sorted_by(group => -group.answer.covered.count()) {
+    text.add("\nAnswer from {servers(group.holders)}\n")
+    text.add(coverage(group.answer.value, outcome.fates.size))
+    text.add(rank_table(group.answer.value, world, questions.scores))
+    text.add(prize_table(group.answer.value, world, questions.prizes))
+  }
+
+  text
+}
+
+fn coverage(answer: Summary, fleet: Size) -> Text {
+  players = answer.digest.players.with_noun("player", "players")
+  ranges = answer.digest.range_count().with_noun("range", "ranges")
+  missing = answer.covered.complement(fleet).list()
+  text = "  Covers {servers(answer.covered.list())}: {players} in {ranges}\n"
+  if missing.is_empty() { text } else { text + "  Leaves out {servers(missing)}\n" }
+}
+
+fn rank_table(answer: Summary, world: World, scores: [Score]) -> Text {
+  covered = answer.covered.list()
+  rows: List<List<Text>> = scores.map(score => [
+    score.with_commas(),
+    between(answer.digest.rank(score), rank => rank.with_commas()),
+    percentile(answer.digest, score).map(share => between(share, percent_text)) else "-",
+    world.true_rank(covered, score).with_commas(),
+  ])
+
+  tabulate(["Score", "Rank", "Percentile", "True rank"], rows)
+}
+
+fn prize_table(answer: Summary, world: World, prizes: [Prize]) -> Text {
+  covered = answer.covered.list()
+  var rows = List<List<Text>>()
+  for prize in prizes {
+    places = prize.places(answer.digest.players)
+    (bounds, truth) = match answer.digest.cutoff(places) {
+      some(range) => (
+        between(range, score => score.with_commas()),
+        world.true_cutoff(covered, places).with_commas(),
+      )
+      none => ("too few players", "-")
+    }
+
+    rows.push(["top {prize}", places.with_commas(), bounds, truth])
+  }
+
+  tabulate(["Prize", "Places", "Cutoff score", "True cutoff"], rows)
+}
+
+fn tabulate(take headings: List<Text>, rows: List<List<Text>>) -> Text {
+  if rows.is_empty() { return "" }
+  lines = unicode.format_table([headings] + rows, [:right, :right, :right, :right])
+  "\n" + lines.lines().map(line => "  {line}\n").join("")
+}
+
+fn between(bounds: Bounds, show: fn(Int) -> Text) -> Text {
+  if bounds.low == bounds.high { return show(bounds.low) }
+  "{show(bounds.low)} to {show(bounds.high)}"
+}
+
+fn ids(fleet: Size) -> List<ServerId> { List.filled_by(fleet, id => id) }
+
+// Names some servers in the order given, as in "servers 0-2, 5".
+fn servers(list: [ServerId]) -> Text {
+  var runs = List<Text>(), start = 0
+  for at, id in list {
+    if list.get(at + 1) == id + 1 { continue }
+    runs.push(if start == at { "{id}" } else { "{list[start]}-{id}" })
+    start = at + 1
+  }
+
+  "{if list.size == 1 { "server" } else { "servers" }} {runs.join(", ")}"
+}

@@ -1,0 +1,52 @@
+import random
+import ./network { Crash, Faults }
+
+test servers {
+  [3]                => "server 3"
+  [0, 1]             => "servers 0-1"
+  [0, 1, 2, 5, 7, 8] => "servers 0-2, 5, 7-8"
+}
+
+fn report_of(players: Size, faults: Faults) -> Text {
+  world = World.make_up(3, players, random.new(1))
+  outcome = network.run(world.summaries(40), 2, faults, random.new(1), (_, _, _) => {})
+  questions = Questions { scores: [100_000], prizes: [:top_share(1000), :top_places(500)] }
+  overview(outcome) + answers(outcome, world, questions)
+}
+
+test "an answer shows its bounds beside the truth, and what it leaves out" {
+  expect report_of(300, Faults { crashes: [Crash { server: 1, at: 0s }] }) == """
+    Messages: 8 sent, 0 lost, 0 duplicated
+    Crashed: server 1
+    The last answer was ready after 239ms.
+
+    Answer from servers 0, 2
+      Covers servers 0, 2: 200 players in 38 ranges
+      Leaves out server 1
+
+        Score        Rank      Percentile  True rank
+      100,000  111 to 150  25.50 to 45.00        131
+
+        Prize  Places        Cutoff score  True cutoff
+      top 10%      20  234,375 to 312,499      244,481
+      top 500     500     too few players            -
+
+    """
+}
+
+test "servers with different coverage give separate answers" {
+  text = report_of(300, Faults { loss: 100 })
+  for id in 0..3 {
+    expect text.contains("Answer from server {id}\n  Covers server {id}: 100 players")
+  }
+}
+
+test "with no players there's a rank, but no percentile or cutoff" {
+  lines = report_of(0, Faults {}).lines().map(line => line.words().list().join(" "))
+  expect lines.has("100,000 1 - 1") and lines.has("top 10% 0 too few players -")
+}
+
+test "with no survivors there's no answer" {
+  crashes = ids(3).map(id => Crash { server: id, at: 1h })
+  expect report_of(9, Faults { crashes }).ends_with("servers 0-2\nNo server is left to answer.\n")
+}
