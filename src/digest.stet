@@ -6,7 +6,7 @@ pub const max_score = 999_999
 const all_scores = Span { start: 0, end: max_score + 1 }
 
 pub type Score = Int where 0 <= it <= max_score
-pub type SizeLimit = Size where it >= 1
+pub type SizeLimit = Int where it >= 1
 
 // A number that's known to be from `low` to `high`, including both.
 pub data Bounds { low: Int, high: Int }

@@ -5,7 +5,7 @@
 import ./span { Span }
 import ./summary { ServerId }
 
-pub type FleetSize = Size where it >= 1
+pub type FleetSize = Int where it >= 1
 
 // A round joins a server's own half of a group with the other half. If the fleet's size isn't a
 // power of two, some servers have an empty other half in the first round.
@@ -15,7 +15,7 @@ pub data Round { own: Span, other: Span }
 pub fn schedule(id: ServerId, fleet: FleetSize) -> List<Round> {
   require id < fleet
 
-  var rounds = List<Round>(), group = Span { start: 0, end: fleet }, largest_group = Int(fleet)
+  var rounds = List<Round>(), group = Span { start: 0, end: fleet }, largest_group: Int = fleet
   while largest_group > 1 {
     lower = group.lower_half()
     upper = group.upper_half()

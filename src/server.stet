@@ -9,7 +9,7 @@ import ./summary { ServerId, Summary }
 
 pub const retry_interval = 100ms
 
-pub type Tries = Size where it >= 1
+pub type Tries = Int where it >= 1
 
 pub type Message =
   | request(round: Size)  // Send me your half's summary for this round.

@@ -10,8 +10,8 @@ pub type World { scores: List<List<Score>> }
 
 // Deals the players evenly to the servers. Scores have a long tail, as in most games, and some
 // servers have stronger players than others, so no one server's scores are a fair sample.
-pub fn World.make_up(fleet: FleetSize, players: Size, take rng: random.Rng) -> World {
-  var scores = List<List<Score>>()
+pub fn World.make_up(fleet: FleetSize, players: Size, seed: Int) -> World {
+  var scores = List<List<Score>>(), rng = random.new(seed)
   for id in 0..fleet {
     median = 50_000.0 + 100_000.0 * rng.float()
     count = players / fleet + if id < players % fleet { 1 } else { 0 }

@@ -1,10 +1,10 @@
 test "players are dealt evenly" {
-  expect World.make_up(4, 10, random.new(1)).scores.map(own => own.size) == [3, 3, 2, 2]
-  expect World.make_up(3, 1, random.new(1)).scores.map(own => own.size) == [1, 0, 0]
+  expect World.make_up(4, 10, 1).scores.map(own => own.size) == [3, 3, 2, 2]
+  expect World.make_up(3, 1, 1).scores.map(own => own.size) == [1, 0, 0]
 }
 
 test "each server starts with a summary of its own scores" (seed: Int) {
-  world = World.make_up(3, 10, random.new(seed))
+  world = World.make_up(3, 10, seed)
   for id, own in world.summaries(8) {
     expect own.covered.list() == [id] and own.digest.players == world.scores[id].size
     for score in world.scores[id] {
