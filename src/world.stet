@@ -1,5 +1,6 @@
 // The made-up players. Only the simulator sees all of their scores, which lets it show the truth
 // beside each answer.
+import parallel
 import random
 import ./digest { Score, SizeLimit, max_score }
 import ./rounds { FleetSize }
@@ -32,7 +33,7 @@ fn draw_score(median: F64, edit rng: random.Rng) -> Score {
 
 // What each server starts with.
 pub fn World.summaries(self, limit: SizeLimit) -> List<Summary> {
-  List.filled_by(@scores.size, id => Summary.of(id, @scores[id], limit))
+  parallel.filled_by(@scores.size, id => Summary.of(id, @scores[id], limit))
 }
 
 pub fn World.true_rank(self, among: [ServerId], score: Score) -> Int {
