@@ -2,6 +2,7 @@
 import cli
 import io
 import random
+import ./crashes { Outage }
 import ./digest { Score, SizeLimit }
 import ./network { Delay, Faults, Percent }
 import ./report { Questions }
@@ -17,15 +18,22 @@ data Options {
   ranges: SizeLimit = 2000,   // the most score ranges in a summary
   score: List<Score>,         // rank this score
   prize: List<Prize>,         // find the cutoff for the top 100, or the top 1%
+  crash: List<Outage>,        // crash these servers, as in 3, 3@50ms or 8-15@120ms
+  crashes: Size = 0,          // crash this many servers, chosen at random
   loss: Percent = 0,          // the percentage of messages that are lost
   duplicates: Percent = 0,    // the percentage of messages that arrive twice
   delay: Delay = 40ms,        // the longest that a message takes
   tries: Tries = 6,           // how many requests, 100ms apart, a silent server gets
   seed: Int = 1,              // the same seed gives the same scores and faults
 }
+  where crashes <= servers, "--crashes is more than --servers",
+    crash.all(outage => outage.last < servers), "--crash names a server that doesn't exist"
 
 Options is cli.Cli {
-  prize as "--prize TOP", loss as "--loss PERCENT", duplicates as "--duplicates PERCENT"
+  prize as "--prize TOP",
+  crash as "--crash SERVERS",
+  loss as "--loss PERCENT",
+  duplicates as "--duplicates PERCENT"
 }
 
 fn Options.questions(self) -> Questions {
@@ -39,17 +47,18 @@ fn Options.questions(self) -> Questions {
   }
 }
 
+fn Options.faults(self, edit rng: random.Rng) -> Faults {
+  named = @crash.flat_map(outage => outage.crashes())
+  drawn = crashes.at_random(@crashes, @servers, @delay, edit rng)
+  Faults { crashes: named + drawn, loss: @loss, duplicates: @duplicates, max_delay: @delay }
+}
+
 fn simulate_fleet(options: Options) -> Text {
   made_up = World.make_up(options.servers, options.players, options.seed)
-  faults = Faults { loss: options.loss, duplicates: options.duplicates, max_delay: options.delay }
-  outcome = network.run(
-    made_up.summaries(options.ranges),
-    options.tries,
-    faults,
-    random.stream(options.seed, 1),
-    (_, _, _) => {},
-  )
-
+  var rng = random.stream(options.seed, 1)
+  faults = options.faults(edit rng)
+  summaries = made_up.summaries(options.ranges)
+  outcome = network.run(summaries, options.tries, faults, rng, (_, _, _) => {})
   report.overview(outcome) + report.answers(outcome, made_up, options.questions())
 }
 

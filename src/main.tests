@@ -27,6 +27,14 @@ test "a seed repeats its run, and faults don't change the scores" with scenarios
   })
 }
 
+test "servers crash by name or at random" with scenarios {
+  with_tool(() => {
+    expect printed("--crash 1-2").contains("Answer from servers 0, 3\n  Covers servers 0, 3: 50")
+    expect printed("--crash 1@1s").contains("Answer from servers 0, 2-3\n  Covers servers 0-3: 100")
+    expect printed("--crashes 4").contains("No server is left")
+  })
+}
+
 test "an option that's out of range is refused" with scenarios {
   (option, value) = each(
     ("--servers", "0"),
@@ -34,6 +42,9 @@ test "an option that's out of range is refused" with scenarios {
     ("--ranges", "0"),
     ("--score", "1000000"),
     ("--prize", "101%"),
+    ("--crash", "64"),
+    ("--crash", "3@soon"),
+    ("--crashes", "65"),
     ("--loss", "101"),
     ("--delay", "0ms"),
     ("--tries", "0"),

@@ -20,6 +20,11 @@ grep -q '^Answer from servers 0-63$' sound
 grep -q 'Covers servers 0-63: 2,000,000 players' sound
 check_bounds sound
 
-"$PROGRAM" --servers 100 --loss 45 --duplicates 20 --delay 150ms --tries 2 > stormy
+"$PROGRAM" --servers 1000 --ranges 100 --crash 0-498 > outage
+grep -q '^Answer from servers 499-999$' outage
+grep -q 'Covers servers 499-999: 1,002,000 players' outage
+check_bounds outage
+
+"$PROGRAM" --servers 100 --crashes 20 --loss 45 --duplicates 20 --delay 150ms --tries 2 > stormy
 grep -q 'Leaves out' stormy
 check_bounds stormy

@@ -1,0 +1,13 @@
+test "an outage names its servers, and may give a time" {
+  expect Outage.read("3") == Outage { first: 3, last: 3, at: 0s }
+  expect Outage.read("8-9@1.5s")?.crashes()
+    == [Crash { server: 8, at: 1500ms }, Crash { server: 9, at: 1500ms }]
+  expect Outage.read(each("", "-3", "3-", "9-8", "3@", "3@soon", "3@-5ms", "@5ms")) is none
+}
+
+test "random crashes hit different servers while the rounds are going on" (seed: Int) {
+  var rng = random.new(seed)
+  chosen = at_random(6, 8, 10ms, edit rng)
+  expect Set.of(chosen.map(crash => crash.server)).size == 6
+  expect chosen.all(crash => crash.server < 8 and 0s <= crash.at <= 30ms)
+}
