@@ -25,6 +25,7 @@ data Options {
   delay: Delay = 40ms,        // the longest that a message takes
   tries: Tries = 6,           // how many requests, 100ms apart, a silent server gets
   seed: Int = 1,              // the same seed gives the same scores and faults
+  trace: Bool,                // print what each server does as it happens
 }
   where crashes <= servers, "--crashes is more than --servers",
     crash.all(outage => outage.last < servers), "--crash names a server that doesn't exist"
@@ -58,7 +59,10 @@ fn simulate_fleet(options: Options) -> Text {
   var rng = random.stream(options.seed, 1)
   faults = options.faults(edit rng)
   summaries = made_up.summaries(options.ranges)
-  outcome = network.run(summaries, options.tries, faults, rng, (_, _, _) => {})
+  outcome = network.run(summaries, options.tries, faults, rng, (at, id, sighting) => {
+    if options.trace { Console.print(report.trace_line(at, id, sighting)) }
+  })
+
   report.overview(outcome) + report.answers(outcome, made_up, options.questions())
 }
 

@@ -35,6 +35,27 @@ test "servers crash by name or at random" with scenarios {
   })
 }
 
+test "a trace shows the search for a substitute, and doesn't change the run" with scenarios {
+  with_tool(() => {
+    faults = "--crash 2 --delay 1ms --tries 1"
+    expect printed("{faults} --trace")
+      == [
+        "     0ms  server 2 crashes",
+        "     2ms  server 0 in round 1 merges the summary from server 1",
+        "     2ms  server 1 in round 1 merges the summary from server 0",
+        "   100ms  server 3 in round 1 has nobody left to ask, and moves on",
+        "   101ms  server 1 in round 2 merges the summary from server 3",
+        "   101ms  server 1 has its answer, which covers 3 servers",
+        "   102ms  server 0 in round 2 hears nothing, and turns to server 3",
+        "   102ms  server 3 in round 2 merges the summary from server 1",
+        "   102ms  server 3 has its answer, which covers 3 servers",
+        "   104ms  server 0 in round 2 merges the summary from server 3",
+        "   104ms  server 0 has its answer, which covers 3 servers",
+        printed(faults),
+      ].join("\n")
+  })
+}
+
 test "an option that's out of range is refused" with scenarios {
   (option, value) = each(
     ("--servers", "0"),

@@ -1,12 +1,27 @@
 // Puts a run's outcome into words.
 import unicode
 import ./digest { Bounds, Score }
-import ./network { Outcome }
+import ./network { Outcome, Sighting }
 import ./standing { Prize, percent_text, percentile }
 import ./summary { ServerId, Summary }
 import ./world { World }
 
 pub data Questions { scores: List<Score>, prizes: List<Prize> }
+
+pub fn trace_line(at: Duration, id: ServerId, sighting: Sighting) -> Text {
+  what = match sighting {
+    :crashed => "crashes"
+    :finished(covered) => "has its answer, which covers {covered.with_noun("server", "servers")}"
+    :step(round, step) => "in round {round + 1} " + match step {
+      :merged(from) => "merges the summary from server {from}"
+      :refused_overlap(from) => "refuses an overlapping summary from server {from}"
+      :substituted(others) => "hears nothing, and turns to {servers(others)}"
+      :gave_up => "has nobody left to ask, and moves on"
+    }
+  }
+
+  "{"{at.ms()}".pad_start(6)}ms  server {id} {what}"
+}
 
 pub fn overview(outcome: Outcome) -> Text {
   traffic = outcome.traffic
