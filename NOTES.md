@@ -15,3 +15,21 @@ SPEC.md is a short brief, so these were decided here.
 5. A summary never outgrows its size limit, and its bounds are never wider than that limit explains.
 6. Whatever fails, every server that stays up ends with an answer. If the network is sound, that
    answer covers every server that stayed up.
+
+## Other rules
+- Scores are whole numbers from 0 to 999,999, and higher is better.
+- A summary's size is the number of its ranges that hold any players.
+- A percentile is the share of the covered players who don't beat the score. Its bounds are rounded
+  outward.
+- A prize's cutoff is the score in its last place, and everyone who ties with that wins. A
+  percentage is of the covered players, rounded up to whole places. A prize with more places than
+  there are players has no cutoff.
+- With no `--score` or `--prize`, a sample of each is shown.
+- A server repeats a request every 100ms. After `--tries` go unanswered it asks two substitutes,
+  then four others, and so on. It leaves out the other half of its group only when all of that half
+  has been silent, and doesn't go back for it. It keeps waiting for a server that says it's busy.
+- A server that crashes gives no answer, even if it had finished. `--crash` with no time means from
+  the start, and `--crashes` may pick a server that `--crash` names too.
+- A message takes a whole number of milliseconds, from 1 up to `--delay`.
+- The answer that covers the most servers is printed first.
+- The exit code is 0 even if every server crashes, and 2 for a bad option.
