@@ -1,6 +1,6 @@
 // A q-digest: a summary of many scores that can still bound any score's rank.
 import ./span { Span }
-import ./tree { Tree, depth_sum, fullest, maybe_above, ranges, surely_above, total }
+import ./tree { Tree, depth_sum, fullest, is_folded, maybe_above, ranges, surely_above, total }
 
 pub const max_score = 999_999
 const all_scores = Span { start: 0, end: max_score + 1 }
@@ -95,7 +95,10 @@ pub fn Digest.compress(edit self) {
   while @root.range_count() > @limit {
     decreases (cap - threshold, depth_sum(@root))
 
-    proof tree.folded_fits(@root, @limit)
+    invariant 0 <= threshold <= cap and total(@root) == @players
+
+    // Once the threshold is at the cap, a digest that's too large still has something to fold.
+    prove not is_folded(@root, cap) by { tree.folded_fits(@root, @limit) }
     @root.fold(all_scores, threshold)
     threshold = min(threshold + threshold / 8 + 1, cap)
   }
