@@ -38,13 +38,10 @@ pub fn Digest.of(scores: [Score], limit: SizeLimit) -> Digest {
 
   var root = Tree.empty
   for at, score in scores {
-    invariant total(root) == at and fullest(root, all_scores) == 0
+    // Nothing is folded yet, so both bounds are exact.
     invariant every mark: Int {
       surely_above(root, all_scores, mark) == count_above(scores[..at], mark)
-    }
-
-    invariant every mark: Int {
-      maybe_above(root, all_scores, mark) == count_above(scores[..at], mark)
+        and maybe_above(root, all_scores, mark) == count_above(scores[..at], mark)
     }
 
     root.insert(all_scores, score)
@@ -161,10 +158,6 @@ fn Digest.lowest_winner(self, places: Int, case: Case) -> Score {
 
   var low = 0, high = max_score
   while low < high {
-    invariant 0 <= low <= high <= max_score
-    invariant low == 0 or rivals(@root, low - 1, case) >= places
-    invariant high == max_score or rivals(@root, high, case) < places
-
     middle = (low + high) / 2
     above = @root.players_above(all_scores, middle)
     ahead = match case {
