@@ -9,6 +9,12 @@ fn printed(arguments: Str) -> Text {
   result.stdout
 }
 
+// Reads a count from the report, such as the 26 in "26 sent".
+fn number_before(text: Str, noun: Str) -> Int {
+  word = text.cut_text(" {noun}").0.cut_last(' ').1 else panic("a word comes before it")
+  word.replace(",", "").to_int() else panic("that word is a number")
+}
+
 test "only the questions that are asked are answered" with scenarios {
   with_tool(() => {
     text = printed("--score 999999")
@@ -32,6 +38,43 @@ test "servers crash by name or at random" with scenarios {
     expect printed("--crash 1-2").contains("Answer from servers 0, 3\n  Covers servers 0, 3: 50")
     expect printed("--crash 1@1s").contains("Answer from servers 0, 2-3\n  Covers servers 0-3: 100")
     expect printed("--crashes 4").contains("No server is left")
+  })
+}
+
+test "--ranges is the exact size at which an answer starts to be folded" with scenarios {
+  players = each(2, 30, 2100)
+  own = World.make_up(1, players, 1).summaries(players)
+  unfolded = own[0].digest.range_count()
+  with_tool(() => {
+    command = "--servers 1 --players {players} --score 5 --ranges"
+    expect number_before(run_command("{command} {unfolded}").stdout, "range") == unfolded
+    expect number_before(run_command("{command} {unfolded - 1}").stdout, "range") < unfolded
+  })
+}
+
+test "--loss and --duplicates each set their own share of the messages" with scenarios {
+  (arguments, lost, duplicated) = each(("", 0, 0), ("--loss 100", 1, 0), ("--duplicates 100", 0, 1))
+  with_tool(() => {
+    text = printed(arguments)
+    sent = number_before(text, "sent")
+    expect sent > 0
+    expect number_before(text, "lost") == lost * sent
+    expect number_before(text, "duplicated") == duplicated * sent
+  })
+}
+
+test "--tries sets how long a silent server is waited for" with scenarios {
+  (arguments, wait) = each(("--tries 1", 100ms), ("", 600ms), ("--tries 20", 2s))
+  with_tool(() => {
+    // Each of the other three servers is asked in turn.
+    expect printed("--loss 100 {arguments}").contains("was ready after {wait * 3}.")
+  })
+}
+
+test "--delay can make messages too slow to be waited for" with scenarios {
+  with_tool(() => {
+    expect printed("--delay 1ms").contains("was ready after 4ms.")
+    expect printed("--delay 1h").count("Answer from server ") == 4
   })
 }
 
@@ -67,6 +110,7 @@ test "an option that's out of range is refused" with scenarios {
     ("--crash", "3@soon"),
     ("--crashes", "65"),
     ("--loss", "101"),
+    ("--duplicates", "101"),
     ("--delay", "0ms"),
     ("--tries", "0"),
   )

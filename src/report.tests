@@ -1,5 +1,5 @@
 import random
-import ./network { Crash, Faults }
+import ./network { Crash, Fate, Faults, Traffic }
 
 test servers {
   [3]                => "server 3"
@@ -39,6 +39,39 @@ test "servers with different coverage give separate answers" {
   for id in 0..3 {
     expect text.contains("Answer from server {id}\n  Covers server {id}: 100 players")
   }
+}
+
+fn answered(world: World, covered: [ServerId]) -> Fate {
+  own = world.summaries(40)
+  var all = own[covered[0]]
+  for id in covered[1..] { all = all.merge(own[id]) else panic("the ids differ") }
+  :answered(Frozen.of(all))
+}
+
+test "each answer is printed once, and the one that covers the most servers comes first" {
+  world = World.make_up(5, 50, 1)
+  coverages: List<List<ServerId>> = [[0, 1], [1], [2, 3, 4], [2, 3], [2, 3, 4]]
+  fates = coverages.map(covered => answered(world, covered))
+  outcome = Outcome { fates, traffic: Traffic {}, last_answer_at: 0s }
+  expect answers(outcome, world, Questions { scores: [], prizes: [] }) == """
+
+    Answer from servers 2, 4
+      Covers servers 2-4: 30 players in 30 ranges
+      Leaves out servers 0-1
+
+    Answer from server 0
+      Covers servers 0-1: 20 players in 20 ranges
+      Leaves out servers 2-4
+
+    Answer from server 3
+      Covers servers 2-3: 20 players in 20 ranges
+      Leaves out servers 0-1, 4
+
+    Answer from server 1
+      Covers server 1: 10 players in 10 ranges
+      Leaves out servers 0, 2-4
+
+    """
 }
 
 test "with no players there's a rank, but no percentile or cutoff" {

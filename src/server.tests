@@ -63,6 +63,31 @@ test "a busy partner isn't given up on" {
   }
 }
 
+test "a busy message about another round doesn't extend the wait" {
+  var server = Server(0, 8, own(0), 1)
+  _ = server.wake(0s)
+  _ = server.receive(1, reply(0, [1]), 10ms)
+  (from, round) = each((1, 0), (4, 2))
+  expect shown(server.receive(from, :busy(round), 20ms)) == ""
+  expect shown(server.wake(110ms)) == "try [3], ask 3 in 1"
+}
+
+test "a partner that was busy and then goes silent gets its tries again, and no more" {
+  var server = started()
+  _ = server.receive(1, :busy(0), 10ms)
+  for turn in 1..=2 { expect shown(server.wake(100ms * turn)) == "ask 1 in 0" }
+  expect shown(server.wake(300ms)) == "gave up, ask 2 in 1"
+}
+
+test "an early request waits for its own round" {
+  var server = Server(0, 8, own(0), 2)
+  _ = server.wake(0s)
+  _ = server.receive(4, :request(2), 5ms)
+  expect shown(server.receive(1, reply(0, [1]), 10ms)) == "merged 1, ask 2 in 1"
+  expect shown(server.receive(2, reply(1, [2]), 20ms))
+    == "merged 2, [0, 1, 2] to 4 in 2, ask 4 in 2"
+}
+
 test "an early request is answered once, as soon as the server gets that far" {
   var server = started()
   for _ in 0..2 {

@@ -13,6 +13,19 @@ test "each server starts with a summary of its own scores" (seed: Int) {
   }
 }
 
+test "a first summary stands for all of its server's scores, even when they're compressed" {
+  world = World.make_up(3, 10_000, 1)
+  for id, own in world.summaries(200) {
+    scores = world.scores[id]
+    expect own.covered.list() == [id] and own.digest.players == scores.size
+    expect own.digest.limit == 200 and own.digest.range_count() <= 200
+    for at in 0..scores.size by 100 {
+      rank = own.digest.rank(scores[at])
+      expect rank.low <= 1 + scores.count(other => other > scores[at]) <= rank.high
+    }
+  }
+}
+
 test "the truth is what one sorted list of those servers' scores says" (
   a: List<Score>,
   left_out: List<Score>,
