@@ -133,8 +133,25 @@ pub fn Digest.cutoff(self, places: Int) -> Bounds? {
     every score in range.high..=max_score { 1 + count_above(@scores, score) <= places }
   }
 
+  // The range is close: its lowest score misses a prize by at most `slack` places, and the score
+  // just below its top wins one with less than that to spare.
+  spec slack = 20 * (4 * @players / @limit)
+  claim if result is some(range) { 1 + count_above(@scores, range.low) <= places + slack }
+  claim if result is some(range) { 1 + count_above(@scores, range.high - 1) > places - slack }
+
+  // It has no score that the digest's rank bounds could have ruled out.
+  claim if result is some(range) {
+    0 <= range.low <= range.high <= max_score
+      and surely_above(@root, all_scores, range.low) < places
+      and maybe_above(@root, all_scores, range.high - 1) >= places
+  }
+
   if places < 1 or places > @players { return none }
-  Bounds { low: @lowest_winner(places, :best), high: @lowest_winner(places, :worst) }
+  low = @lowest_winner(places, :best)
+  high = @lowest_winner(places, :worst)
+  proof tree.doubt_is_small(@root, all_scores, 20, range_cap(@players, @limit), low)
+  proof tree.doubt_is_small(@root, all_scores, 20, range_cap(@players, @limit), high - 1)
+  Bounds { low, high }
 }
 
 // Too few players beat this score to fill the places, but enough reach it.

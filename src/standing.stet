@@ -18,6 +18,15 @@ pub fn percentile(known: Digest, score: Score) -> Bounds? {
 
   claim if result is some(share) { 0 <= share.low and share.high <= 10_000 }
 
+  // Each bound is what a rank bound works out to, rounded outward by less than a hundredth.
+  claim if result is some(share) {
+    (share.low + 1) * known.players > 10_000 * (known.players + 1 - known.rank(score).high)
+      and (share.high - 1) * known.players < 10_000 * (known.players + 1 - known.rank(score).low)
+  }
+
+  // So apart from that rounding, they're at most 80 / limit of the players apart.
+  claim if result is some(share) { (share.high - share.low - 2) * known.limit < 80 * 10_000 }
+
   players = known.players
   if players == 0 { return none }
   rank = known.rank(score)
@@ -31,6 +40,14 @@ pub fn percentile(known: Digest, score: Score) -> Bounds? {
 
 // A share is rounded up to whole places, so that even a small field has a winner.
 pub fn Prize.places(self, players: Size) -> Int {
+  claim if self is :top_places(places) { result == places }
+
+  // It's the fewest places that hold that share of the players.
+  claim if self is :top_share(share) { 10_000 * (result - 1) < players * share <= 10_000 * result }
+
+  // If anyone plays, a share always has a winner, and never more places than players.
+  claim if self is :top_share(_) and players > 0 { 1 <= result <= players }
+
   match self {
     :top_places(places) => places
     :top_share(share) => (players * share).ceil_div(everyone)
