@@ -1,5 +1,6 @@
 // A simulated network that delays, reorders, loses and repeats messages, and crashes servers.
 import random
+import ./agenda { Agenda, Event }
 import ./server { Action, Message, Server, Tries }
 import ./summary { ServerId, Summary }
 
@@ -23,24 +24,7 @@ pub data Outcome { fates: List<Fate>, traffic: Traffic, last_answer_at: Duration
 // What an onlooker sees happen at a server.
 pub type Sighting = crashed | step(round: Size, server.Step) | finished(covered: Size)
 
-type Input = crash | alarm | message(from: ServerId, Message)
-data Event { at: Duration, sequence: Size, server: ServerId, input: Input }
-
-type Network {
-  faults: Faults,
-  rng: random.Rng,
-  events: Heap<Event> = Heap(),
-  scheduled: Size = 0,
-  traffic: Traffic = Traffic {},
-}
-
-// Events at the same time happen in the order that they were scheduled.
-fn is_sooner(a: Event, b: Event) -> Bool { (a.at, a.sequence) < (b.at, b.sequence) }
-
-fn Network.schedule(edit self, at: Duration, id: ServerId, take input: Input) {
-  @events.push(Event { at, sequence: @scheduled, server: id, input }, is_sooner)
-  @scheduled += 1
-}
+type Network { faults: Faults, rng: random.Rng, agenda: Agenda, traffic: Traffic = Traffic {} }
 
 fn Network.happens(edit self, chance: Percent) -> Bool { @rng.below(100) < chance }
 
@@ -55,8 +39,91 @@ fn Network.send(edit self, from: ServerId, to: ServerId, message: Message, now: 
   @traffic.duplicated += copies - 1
   for _ in 0..copies {
     delay = Duration.from_ms(@rng.between(1, @faults.max_delay.ms()))
-    @schedule(now + delay, to, :message(from, message))
+    @agenda.add(Event { at: now + delay, server: to, input: :message(from, message) })
   }
+}
+
+fn Network.carry_out(
+  edit self,
+  id: ServerId,
+  actions: [Action],
+  now: Duration,
+  watch: fn(Duration, ServerId, Sighting),
+) {
+  for action in actions {
+    match action {
+      :send(to, message) => @send(id, to, message, now)
+      :note(round, step) => watch(now, id, :step(round, step))
+    }
+  }
+}
+
+// Gives a server a message or wakes it, and then does what it asks for.
+fn Network.deliver(
+  edit self,
+  event: Event,
+  edit node: Server,
+  watch: fn(Duration, ServerId, Sighting),
+) {
+  earlier_alarm = node.alarm
+  actions = if event.input is :message(from, message) {
+    node.receive(from, message, event.at)
+  } else {
+    node.wake(event.at)
+  }
+
+  @carry_out(event.server, actions, event.at, watch)
+  if node.alarm != earlier_alarm and node.alarm is some(due) {
+    @agenda.add(Event { at: due, server: event.server, input: :alarm })
+  }
+}
+
+// The machine that a server runs on.
+data Host { node: Server, crashed_at: Duration? = none }
+
+type Simulation { hosts: List<Host>, network: Network, last_answer_at: Duration = 0s }
+
+fn Simulation.new(
+  take summaries: List<Summary>,
+  tries: Tries,
+  faults: Faults,
+  take rng: random.Rng,
+) -> Simulation {
+  fleet = summaries.size
+  var agenda = Agenda(), hosts = List<Host>()
+
+  // Crashes are scheduled first, so a server does nothing at the instant of its crash.
+  for crash in faults.crashes {
+    agenda.add(Event { at: crash.at, server: crash.server, input: :crash })
+  }
+
+  for id, own in take summaries {
+    hosts.push(Host { node: Server(id, fleet, own, tries) })
+    agenda.add(Event { at: 0s, server: id, input: :alarm })
+  }
+
+  Simulation { hosts, network: Network { faults, rng, agenda } }
+}
+
+// Makes the next event happen. Returns false if there's none left.
+fn Simulation.step(edit self, watch: fn(Duration, ServerId, Sighting)) -> Bool {
+  event = @network.agenda.next() else return false
+  edit host = @hosts[event.server]
+  if host.crashed_at is not none { return true }
+  if event.input is :crash {
+    host.crashed_at = event.at
+    watch(event.at, event.server, :crashed)
+    return true
+  }
+
+  was_waiting = host.node.alarm is not none
+  @network.deliver(event, edit host.node, watch)
+  if was_waiting and host.node.alarm is none {
+    @last_answer_at = event.at
+    watch(event.at, event.server, :finished(answer_of(host.node).covered.count()))
+  }
+
+  true
 }
 
 // Starts a server with each summary, and runs them until nothing more happens.
@@ -69,56 +136,17 @@ pub fn run(
 ) -> Outcome {
   require summaries.size >= 1, faults.crashes.all(crash => crash.server < summaries.size)
 
-  fleet = summaries.size
-  var network = Network { faults, rng }, servers = List<Server>(), last_answer_at = 0s
-  var crashed_at = Map<ServerId, Duration>()
-
-  // Crashes are scheduled first, so a server does nothing at the instant of its crash.
-  for crash in faults.crashes { network.schedule(crash.at, crash.server, :crash) }
-  for id, own in take summaries {
-    servers.push(Server(id, fleet, own, tries))
-    network.schedule(0s, id, :alarm)
+  var simulation = Simulation(summaries, tries, faults, rng)
+  while simulation.step(watch) {}
+  Outcome {
+    fates: simulation.hosts.map(host => host.fate()),
+    traffic: simulation.network.traffic,
+    last_answer_at: simulation.last_answer_at,
   }
+}
 
-  while network.events.pop(is_sooner) is some(Event { at: now, server: id, input, .. }) {
-    if crashed_at.has(id) { continue }
-    edit node = servers[id]
-    earlier_alarm = node.alarm
-    actions: List<Action> = match input {
-      :alarm => node.wake(now)
-      :message(from, message) => node.receive(from, message, now)
-      :crash => {
-        crashed_at[id] = now
-        watch(now, id, :crashed)
-        continue
-      }
-    }
-
-    for action in actions {
-      match action {
-        :send(to, message) => network.send(id, to, message, now)
-        :note(round, step) => watch(now, id, :step(round, step))
-      }
-    }
-
-    if node.alarm == earlier_alarm { continue }
-    if node.alarm is some(due) {
-      network.schedule(due, id, :alarm)
-    } else {
-      last_answer_at = now
-      watch(now, id, :finished(answer_of(node).covered.count()))
-    }
-  }
-
-  fates = List.filled_by(fleet, id => {
-    if crashed_at.get(id) is some(at) {
-      Fate.crashed(at)
-    } else {
-      :answered(answer_of(servers[id]))
-    }
-  })
-
-  Outcome { fates, traffic: network.traffic, last_answer_at }
+fn Host.fate(self) -> Fate {
+  if @crashed_at is some(at) { :crashed(at) } else { :answered(answer_of(@node)) }
 }
 
 fn answer_of(node: Server) -> Frozen<Summary> {
