@@ -2,7 +2,10 @@
 import random
 import ./agenda { Agenda, Event }
 import ./server { Action, Message, Server, Tries }
-import ./summary { ServerId, Summary }
+import ./setting { Setting }
+import ./summary { ServerId, Summary, origin_of }
+
+part proofs/network
 
 pub type Percent = Int where 0 <= it <= 100, "must be from 0 to 100"
 pub type Delay = Duration where it >= 1ms, "must be at least 1ms"
@@ -24,11 +27,21 @@ pub data Outcome { fates: List<Fate>, traffic: Traffic, last_answer_at: Duration
 // What an onlooker sees happen at a server.
 pub type Sighting = crashed | step(round: Size, server.Step) | finished(covered: Size)
 
-type Network { faults: Faults, rng: random.Rng, agenda: Agenda, traffic: Traffic = Traffic {} }
+type Network {
+  faults: Faults,
+  rng: random.Rng,
+  agenda: Agenda,
+  traffic: Traffic = Traffic {},
+  setting: ProofOnly<Setting>,
+}
+  claim every event in @agenda.pending { may_happen(@setting, event) }
+  claim every method { identical(@setting, old @setting) }
 
 fn Network.happens(edit self, chance: Percent) -> Bool { @rng.below(100) < chance }
 
 fn Network.send(edit self, from: ServerId, to: ServerId, message: Message, now: Duration) {
+  proved require @setting.may_send(from, to, message)
+
   @traffic.sent += 1
   if @happens(@faults.loss) {
     @traffic.lost += 1
@@ -50,6 +63,8 @@ fn Network.carry_out(
   now: Duration,
   watch: fn(Duration, ServerId, Sighting),
 ) {
+  proved require @setting.may_do(id, actions)
+
   for action in actions {
     match action {
       :send(to, message) => @send(id, to, message, now)
@@ -65,6 +80,10 @@ fn Network.deliver(
   edit node: Server,
   watch: fn(Duration, ServerId, Sighting),
 ) {
+  proved require node.id == event.server and identical(node.setting, @setting)
+  proved require may_happen(@setting, event)
+  claim node.id == event.server and identical(node.setting, @setting)
+
   earlier_alarm = node.alarm
   actions = if event.input is :message(from, message) {
     node.receive(from, message, event.at)
@@ -82,6 +101,10 @@ fn Network.deliver(
 data Host { node: Server, crashed_at: Duration? = none }
 
 type Simulation { hosts: List<Host>, network: Network, last_answer_at: Duration = 0s }
+  claim @hosts.size == @network.setting.fleet
+  claim every id, host in @hosts {
+    host.node.id == id and identical(host.node.setting, @network.setting)
+  }
 
 fn Simulation.new(
   take summaries: List<Summary>,
@@ -89,24 +112,40 @@ fn Simulation.new(
   faults: Faults,
   take rng: random.Rng,
 ) -> Simulation {
+  proved require every id, own in summaries { own.is_first_of(id, origin_of(summaries)) }
+  proved require every crash in faults.crashes { crash.server < summaries.size }
+  claim result.hosts.size == summaries.size
+    and result.network.setting.origin == origin_of(summaries)
+
   fleet = summaries.size
+  setting: ProofOnly<Setting> = proof_only(Setting { fleet, origin: origin_of(summaries) })
   var agenda = Agenda(), hosts = List<Host>()
 
   // Crashes are scheduled first, so a server does nothing at the instant of its crash.
   for crash in faults.crashes {
+    invariant every event in agenda.pending { may_happen(setting, event) }
+
     agenda.add(Event { at: crash.at, server: crash.server, input: :crash })
   }
 
   for id, own in take summaries {
-    hosts.push(Host { node: Server(id, fleet, own, tries) })
+    invariant every event in agenda.pending { may_happen(setting, event) }
+    invariant hosts.size == id
+    invariant every at, host in hosts {
+      host.node.id == at and identical(host.node.setting, setting)
+    }
+
+    hosts.push(Host { node: Server(id, fleet, own, tries, setting) })
     agenda.add(Event { at: 0s, server: id, input: :alarm })
   }
 
-  Simulation { hosts, network: Network { faults, rng, agenda } }
+  Simulation { hosts, network: Network { faults, rng, agenda, setting } }
 }
 
 // Makes the next event happen. Returns false if there's none left.
 fn Simulation.step(edit self, watch: fn(Duration, ServerId, Sighting)) -> Bool {
+  claim identical(@network.setting, old @network.setting)
+
   event = @network.agenda.next() else return false
   edit host = @hosts[event.server]
   if host.crashed_at is not none { return true }
@@ -135,9 +174,20 @@ pub fn run(
   watch: fn(Duration, ServerId, Sighting),
 ) -> Outcome {
   require summaries.size >= 1, faults.crashes.all(crash => crash.server < summaries.size)
+  proved require every id, own in summaries { own.is_first_of(id, origin_of(summaries)) }
+  claim result.fates.size == summaries.size
+  claim every id, fate in result.fates {
+    if fate is :answered(answer) {
+      answer.covered.has(id) and answer.comes_from(origin_of(summaries))
+    }
+  }
 
   var simulation = Simulation(summaries, tries, faults, rng)
-  while simulation.step(watch) {}
+  spec setting = simulation.network.setting
+  while simulation.step(watch) {
+    invariant identical(simulation.network.setting, setting)
+  }
+
   Outcome {
     fates: simulation.hosts.map(host => host.fate()),
     traffic: simulation.network.traffic,

@@ -4,7 +4,8 @@
 // In each round, a server asks its partner for the other half's summary and merges that with its
 // own, while the partner does the same. If the partner stays silent it asks substitutes, and if the
 // whole half does, it goes on without them.
-import ./rounds { FleetSize, Round }
+import ./rounds { FleetSize, Round, is_schedule }
+import ./setting { Setting, halves_never_overlap, may_go_on_without, may_hold_merged, may_hold_own }
 import ./summary { ServerId, Summary }
 
 pub const retry_interval = 100ms
@@ -28,7 +29,7 @@ pub type Step =
 data Waiter { id: ServerId, round: Size }
 
 pub type Server {
-  id: ServerId,
+  pub readonly id: ServerId,
   rounds: List<Round>,
   tries: Tries,  // how many requests in a row go unanswered before it asks someone else
 
@@ -40,24 +41,40 @@ pub type Server {
 
   // When to call `wake`. It's none once the server has its answer.
   pub readonly alarm: Duration? = 0s,
+  pub readonly setting: ProofOnly<Setting>,
 }
   claim @summaries.size >= 1
   claim every kept in @summaries { kept.covered.has(@id) }
+  claim @id < @setting.fleet and is_schedule(@rounds, @id, @setting.fleet)
+  claim every round, kept in @summaries { @setting.may_hold(@id, round, kept.value) }
+  claim every waiter in @waiters { @setting.are_opposite(@id, waiter.id, waiter.round) }
+  claim every method { @id == old @id and identical(@setting, old @setting) }
 
-pub fn Server.new(id: ServerId, fleet: FleetSize, own: Summary, tries: Tries) -> Server {
+pub fn Server.new(
+  id: ServerId,
+  fleet: FleetSize,
+  own: Summary,
+  tries: Tries,
+  setting: ProofOnly<Setting>,
+) -> Server {
   require own.covered.has(id)
+  proved require fleet == setting.fleet and id < fleet and own.is_first_of(id, setting.origin)
+  claim result.id == id and identical(result.setting, setting)
 
-  Server { id, rounds: rounds.schedule(id, fleet), tries, summaries: [Frozen.of(own)] }
+  proof may_hold_own(setting, id, own)
+  Server { id, rounds: rounds.schedule(id, fleet), tries, summaries: [Frozen.of(own)], setting }
 }
 
 // Returns none until every round is over.
 pub fn Server.answer(self) -> Frozen<Summary>? {
-  claim if result is some(last) { last.covered.has(@id) }
+  claim if result is some(last) { last.covered.has(@id) and last.comes_from(@setting.origin) }
 
   @summaries.get(@rounds.size)
 }
 
 pub fn Server.wake(edit self, now: Duration) -> List<Action> {
+  claim @setting.may_do(@id, result)
+
   var actions = List<Action>()
   if @alarm is not some(due) or now < due { return actions }
   if @unanswered >= @tries {
@@ -74,6 +91,9 @@ pub fn Server.wake(edit self, now: Duration) -> List<Action> {
 }
 
 pub fn Server.receive(edit self, from: ServerId, message: Message, now: Duration) -> List<Action> {
+  proved require @setting.may_send(from, @id, message)
+  claim @setting.may_do(@id, result)
+
   var actions = List<Action>()
   match message {
     :request(round) => if @summaries.get(round) is some(kept) {
@@ -85,13 +105,7 @@ pub fn Server.receive(edit self, from: ServerId, message: Message, now: Duration
     :busy(round) => if round == @round() { @unanswered = 0 }
     // A reply for an earlier round is a repeat, or came too late.
     :reply(round, theirs) => if round == @round() and round < @rounds.size {
-      if @summaries[round].merge(theirs.value) is some(both) {
-        actions.push(:note(round, :merged(from)))
-        @finish_round(Frozen.of(both), edit actions)
-        @ask(now, edit actions)
-      } else {
-        actions.push(:note(round, :refused_overlap(from)))
-      }
+      @merge(from, theirs.value, now, edit actions)
     }
   }
 
@@ -100,17 +114,58 @@ pub fn Server.receive(edit self, from: ServerId, message: Message, now: Duration
 
 fn Server.round(self) -> Size { @summaries.size - 1 }
 
+fn Server.merge(
+  edit self,
+  from: ServerId,
+  theirs: Summary,
+  now: Duration,
+  edit actions: List<Action>,
+) {
+  proved require @setting.are_opposite(from, @id, @round())
+    and @setting.may_hold(from, @round(), theirs)
+  proved require @setting.may_do(@id, actions)
+  claim @setting.may_do(@id, actions)
+
+  // The schedule keeps the halves apart, so a reply is never refused.
+  claim @round() > old @round()
+
+  round = @round()
+  spec mine = @summaries[round].value
+  proof halves_never_overlap(@setting, @id, from, round, mine, theirs)
+  if @summaries[round].merge(theirs) is some(both) {
+    proof may_hold_merged(@setting, @id, from, round, mine, theirs, both)
+    actions.push(:note(round, :merged(from)))
+    @finish_round(Frozen.of(both), edit actions)
+    @ask(now, edit actions)
+  } else {
+    actions.push(:note(round, :refused_overlap(from)))
+  }
+}
+
 // Sends this wave's requests, after finishing any round that has nobody left to ask.
 fn Server.ask(edit self, now: Duration, edit actions: List<Action>) {
+  proved require @setting.may_do(@id, actions)
+  claim @setting.may_do(@id, actions)
+  claim @round() >= old @round()
+
   while @round() < @rounds.size {
+    invariant @setting.may_do(@id, actions)
+
     contacts = @rounds[@round()].contacts(@id, @wave)
     if not contacts.is_empty() {
-      for to in contacts { actions.push(:send(to, :request(@round()))) }
+      for to in contacts {
+        invariant @setting.may_do(@id, actions)
+
+        proof rounds.halves_agree(@id, to, @setting.fleet, @round())
+        actions.push(:send(to, :request(@round())))
+      }
+
       @unanswered += 1
       @alarm = now + retry_interval
       return
     }
 
+    proof may_go_on_without(@setting, @id, @round(), @summaries[@round()].value)
     @finish_round(@summaries[@round()], edit actions)
   }
 
@@ -118,7 +173,10 @@ fn Server.ask(edit self, now: Duration, edit actions: List<Action>) {
 }
 
 fn Server.finish_round(edit self, outcome: Frozen<Summary>, edit actions: List<Action>) {
-  proved require outcome.covered.has(@id)
+  proved require outcome.covered.has(@id) and @setting.may_hold(@id, @round() + 1, outcome.value)
+  proved require @setting.may_do(@id, actions)
+  claim @setting.may_do(@id, actions)
+  claim @round() == old @round() + 1
 
   @summaries.push(outcome)
   @wave = 0

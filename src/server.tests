@@ -1,3 +1,5 @@
+import ./summary { Origin }
+
 fn own(id: ServerId) -> Summary { Summary.of(id, [500], 8) }
 
 fn reply(round: Size, ids: [ServerId]) -> Message {
@@ -22,21 +24,28 @@ fn shown(actions: [Action]) -> Text {
 
 fn Server.covers(self) -> List<ServerId>? { (try @answer()).covered.list() }
 
+fn first_of(fleet: Size, tries: Tries) -> Server {
+  setting: ProofOnly<Setting> =
+    proof_only(Setting { fleet, origin: Origin { scores: List.filled(fleet, [500]), limit: 8 } })
+
+  Server(0, fleet, own(0), tries, setting)
+}
+
 // Server 0 of 4, which has sent its first request, and gives each contact two tries.
 fn started() -> Server {
-  var server = Server(0, 4, own(0), 2)
+  var server = first_of(4, tries: 2)
   _ = server.wake(0s)
   server
 }
 
 test "a lone server's answer is its own summary" {
-  var server = Server(0, 1, own(0), 2)
+  var server = first_of(1, tries: 2)
   expect shown(server.wake(0s)) == ""
   expect server.covers() == [0] and server.alarm is none
 }
 
 test "a server merges with one partner in each round" {
-  var server = Server(0, 4, own(0), 2)
+  var server = first_of(4, tries: 2)
   expect shown(server.wake(0s)) == "ask 1 in 0"
   expect shown(server.receive(1, reply(0, [1]), 10ms)) == "merged 1, ask 2 in 1"
   expect server.covers() is none
@@ -64,7 +73,7 @@ test "a busy partner isn't given up on" {
 }
 
 test "a busy message about another round doesn't extend the wait" {
-  var server = Server(0, 8, own(0), 1)
+  var server = first_of(8, tries: 1)
   _ = server.wake(0s)
   _ = server.receive(1, reply(0, [1]), 10ms)
   (from, round) = each((1, 0), (4, 2))
@@ -80,7 +89,7 @@ test "a partner that was busy and then goes silent gets its tries again, and no 
 }
 
 test "an early request waits for its own round" {
-  var server = Server(0, 8, own(0), 2)
+  var server = first_of(8, tries: 2)
   _ = server.wake(0s)
   _ = server.receive(4, :request(2), 5ms)
   expect shown(server.receive(1, reply(0, [1]), 10ms)) == "merged 1, ask 2 in 1"

@@ -20,9 +20,32 @@ pub type Summary {
     @sources.count(source => source.server == id) == if @covered.has(id) { 1 } else { 0 }
   }
 
+// What a fleet's summaries are made from: each server's scores, and one size limit.
+pub spec data Origin { scores: List<List<Score>>, limit: Int }
+
+// What it counts for each server is that server's own scores.
+pub spec fn Summary.comes_from(self, origin: Origin) -> Bool {
+  @digest.limit == origin.limit and every source in @sources {
+    source.server < origin.scores.size and source.scores == origin.scores[source.server]
+  }
+}
+
+pub spec fn origin_of(firsts: [Summary]) -> Origin {
+  Origin {
+    scores: firsts.map(own => own.digest.scores),
+    limit: firsts.first()?.digest.limit else 0,
+  }
+}
+
+pub spec fn Summary.is_first_of(self, server: ServerId, origin: Origin) -> Bool {
+  @comes_from(origin) and every id: ServerId { @covered.has(id) == (id == server) }
+}
+
 pub fn Summary.of(server: ServerId, scores: [Score], limit: SizeLimit) -> Summary {
   claim result.sources == [Source { server, scores }]
   claim result.digest.limit == limit
+  claim result.digest.scores == scores
+  claim every id: ServerId { result.covered.has(id) == (id == server) }
 
   var own = Digest.of(scores, limit), covered = BitSet.new()
   own.compress()
@@ -30,14 +53,17 @@ pub fn Summary.of(server: ServerId, scores: [Score], limit: SizeLimit) -> Summar
   Summary { digest: own, covered, sources: proof_only([Source { server, scores }]) }
 }
 
+pub spec fn Summary.is_merge_of(self, a: Summary, b: Summary) -> Bool {
+  @sources == a.sources + b.sources
+    and @digest.players == a.digest.players + b.digest.players
+    and @digest.limit == min(a.digest.limit, b.digest.limit)
+    and every id: ServerId { @covered.has(id) == (a.covered.has(id) or b.covered.has(id)) }
+}
+
 // Returns none if the two have a server in common, since its players would count twice.
 pub fn Summary.merge(self, other: Summary) -> Summary? {
   claim (result is none) == any id: ServerId { @covered.has(id) and other.covered.has(id) }
-  claim if result is some(merged) {
-    merged.sources == @sources + other.sources
-      and merged.digest.players == @digest.players + other.digest.players
-      and merged.digest.limit == min(@digest.limit, other.digest.limit)
-  }
+  claim if result is some(merged) { merged.is_merge_of(self, other) }
 
   if @covered.has_any(other.covered) { return none }
   var both = @digest.plus(other.digest), covered = @covered

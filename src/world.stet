@@ -4,10 +4,11 @@ import parallel
 import random
 import ./digest { Score, SizeLimit, max_score }
 import ./rounds { FleetSize }
-import ./summary { ServerId, Summary }
+import ./summary { Origin, ServerId, Summary, origin_of }
 
 // Each server's scores, in rising order.
-pub type World { scores: List<List<Score>> }
+pub type World { pub readonly scores: List<List<Score>> }
+  claim @scores.size >= 1
 
 // Deals the players evenly to the servers. Scores have a long tail, as in most games, and some
 // servers have stronger players than others, so no one server's scores are a fair sample.
@@ -33,6 +34,10 @@ fn draw_score(median: F64, edit rng: random.Rng) -> Score {
 
 // What each server starts with.
 pub fn World.summaries(self, limit: SizeLimit) -> List<Summary> {
+  spec origin = Origin { scores: @scores, limit }
+  claim result.size == @scores.size and origin_of(result) == origin
+  claim every id, own in result { own.is_first_of(id, origin) }
+
   parallel.filled_by(@scores.size, id => Summary.of(id, @scores[id], limit))
 }
 

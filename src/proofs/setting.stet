@@ -1,0 +1,49 @@
+part of setting
+
+pub proof fn may_hold_own(setting: Setting, id: ServerId, own: Summary) {
+  require id < setting.fleet, own.is_first_of(id, setting.origin)
+  claim setting.may_hold(id, 0, own)
+}
+
+// So a server that follows the rules never has to refuse a reply.
+pub proof fn halves_never_overlap(
+  setting: Setting,
+  id: ServerId,
+  from: ServerId,
+  round: Int,
+  mine: Summary,
+  theirs: Summary,
+) {
+  require setting.are_opposite(from, id, round)
+  require setting.may_hold(id, round, mine), setting.may_hold(from, round, theirs)
+  claim every member: ServerId {
+    not (mine.covered.has(member) and theirs.covered.has(member))
+  }
+
+  rounds.halves_agree(id, from, setting.fleet, round)
+  rounds.halves_join(id, setting.fleet, round)
+}
+
+pub proof fn may_hold_merged(
+  setting: Setting,
+  id: ServerId,
+  from: ServerId,
+  round: Int,
+  mine: Summary,
+  theirs: Summary,
+  both: Summary,
+) {
+  require setting.are_opposite(from, id, round), both.is_merge_of(mine, theirs)
+  require setting.may_hold(id, round, mine), setting.may_hold(from, round, theirs)
+  claim setting.may_hold(id, round + 1, both)
+
+  rounds.halves_agree(id, from, setting.fleet, round)
+  rounds.halves_join(id, setting.fleet, round)
+}
+
+pub proof fn may_go_on_without(setting: Setting, id: ServerId, round: Int, mine: Summary) {
+  require round < round_count(setting.fleet), setting.may_hold(id, round, mine)
+  claim setting.may_hold(id, round + 1, mine)
+
+  rounds.halves_join(id, setting.fleet, round)
+}
