@@ -1,10 +1,10 @@
 // Puts a run's outcome into words.
 import unicode
 import ./digest { Bounds, Score }
-import ./network { Outcome, Sighting }
+import ./network { Fate, Outcome, Sighting }
 import ./standing { Prize, percent_text, percentile }
 import ./summary { ServerId, Summary }
-import ./world { World }
+import ./world { World, counts_listed_servers }
 
 pub data Questions { scores: List<Score>, prizes: List<Prize> }
 
@@ -35,17 +35,42 @@ pub fn overview(outcome: Outcome) -> Text {
 
 data Group { holders: List<ServerId>, answer: Frozen<Summary> }
 
+pub spec fn is_outcome_of(outcome: Outcome, world: World) -> Bool {
+  every fate in outcome.fates {
+    if fate is :answered(answer) { world.is_origin_of(answer.value) }
+  }
+}
+
 // Gives each different answer once, with the most complete first. Servers that cover the same
 // servers made the same merges, so their answers are the same.
-pub fn answers(outcome: Outcome, world: World, questions: Questions) -> Text {
+fn groups(fates: [Fate]) -> List<Group> {
+  claim every group in result { is_answer_in(fates, group.answer.value) }
+  claim every at in 1..result.size {
+    result[at - 1].answer.covered.count() >= result[at].answer.covered.count()
+  }
+
   var by_coverage = Map<List<u64>, Group>()
-  for id, fate in outcome.fates {
+  for id, fate in fates {
+    invariant every _, group in by_coverage { is_answer_in(fates, group.answer.value) }
+
     :answered(answer) = fate else continue
     by_coverage.get_or_insert(answer.covered.key(), Group { holders: [], answer }).holders.push(id)
   }
 
+  by_coverage.values().sorted_by(group => -group.answer.covered.count())
+}
+
+spec fn is_answer_in(fates: [Fate], summary: Summary) -> Bool {
+  any fate in fates {
+    fate is :answered(answer) and identical(answer.value, summary)
+  }
+}
+
+pub fn answers(outcome: Outcome, world: World, questions: Questions) -> Text {
+  proved require is_outcome_of(outcome, world)
+
   var text = ""
-  for group in by_coverage.values().sorted_by(group => -group.answer.covered.count()) {
+  for group in groups(outcome.fates) {
     text.add("\nAnswer from {servers(group.holders)}\n")
     text.add(coverage(group.answer.value, outcome.fates.size))
     text.add(rank_table(group.answer.value, world, questions.scores))
@@ -63,28 +88,65 @@ fn coverage(answer: Summary, fleet: Size) -> Text {
   if missing.is_empty() { text } else { text + "  Leaves out {servers(missing)}\n" }
 }
 
+// What an answer says, beside the truth about the servers that it lists.
+type Estimate { bounds: Bounds, truth: Int }
+  claim @bounds.low <= @truth <= @bounds.high
+
+fn estimate_rank(answer: Summary, world: World, score: Score) -> Estimate {
+  proved require world.is_origin_of(answer)
+  claim result.bounds == answer.digest.rank(score)
+  claim result.truth == 1 + world.players_above(answer.covered.list(), score)
+
+  proof counts_listed_servers(world, answer)
+  Estimate {
+    bounds: answer.digest.rank(score),
+    truth: world.true_rank(answer.covered.list(), score),
+  }
+}
+
+fn estimate_cutoff(answer: Summary, world: World, places: Int) -> Estimate? {
+  proved require world.is_origin_of(answer)
+  claim result?.bounds == answer.digest.cutoff(places)
+  claim if result is some(cutoff) {
+    spec listed = answer.covered.list()
+    world.players_above(listed, cutoff.truth)
+      < places
+      <= world.players_above(listed, cutoff.truth - 1)
+  }
+
+  bounds = try answer.digest.cutoff(places)
+  proof counts_listed_servers(world, answer)
+  truth = world.true_cutoff(answer.covered.list(), places)
+  prove digest.is_cutoff(answer.digest.scores, places, truth)
+  Estimate { bounds, truth }
+}
+
 fn rank_table(answer: Summary, world: World, scores: [Score]) -> Text {
-  covered = answer.covered.list()
-  rows: List<List<Text>> = scores.map(score => [
-    score.with_commas(),
-    between(answer.digest.rank(score), rank => rank.with_commas()),
-    percentile(answer.digest, score).map(share => between(share, percent_text)) else "-",
-    world.true_rank(covered, score).with_commas(),
-  ])
+  proved require world.is_origin_of(answer)
+
+  var rows = List<List<Text>>()
+  for score in scores {
+    rank = estimate_rank(answer, world, score)
+    rows.push([
+      score.with_commas(),
+      between(rank.bounds, place => place.with_commas()),
+      percentile(answer.digest, score).map(share => between(share, percent_text)) else "-",
+      rank.truth.with_commas(),
+    ])
+  }
 
   tabulate(["Score", "Rank", "Percentile", "True rank"], rows)
 }
 
 fn prize_table(answer: Summary, world: World, prizes: [Prize]) -> Text {
-  covered = answer.covered.list()
+  proved require world.is_origin_of(answer)
+
   var rows = List<List<Text>>()
   for prize in prizes {
     places = prize.places(answer.digest.players)
-    (bounds, truth) = match answer.digest.cutoff(places) {
-      some(range) => (
-        between(range, score => score.with_commas()),
-        world.true_cutoff(covered, places).with_commas(),
-      )
+    (bounds, truth) = match estimate_cutoff(answer, world, places) {
+      some(cutoff) =>
+        (between(cutoff.bounds, score => score.with_commas()), cutoff.truth.with_commas())
       none => ("too few players", "-")
     }
 

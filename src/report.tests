@@ -1,5 +1,5 @@
 import random
-import ./network { Crash, Fate, Faults, Traffic }
+import ./network { Crash, Faults, Traffic }
 
 test servers {
   [3]                => "server 3"

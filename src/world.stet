@@ -2,19 +2,36 @@
 // beside each answer.
 import parallel
 import random
-import ./digest { Score, SizeLimit, max_score }
+import ./digest { Score, SizeLimit, count_above, max_score }
 import ./rounds { FleetSize }
 import ./summary { Origin, ServerId, Summary, origin_of }
+
+part proofs/world
 
 // Each server's scores, in rising order.
 pub type World { pub readonly scores: List<List<Score>> }
   claim @scores.size >= 1
+  claim every own in @scores { own.is_sorted() }
+
+// How many of these servers' players have a score above `mark`.
+pub spec fn World.players_above(self, among: [ServerId], mark: Int) -> Int {
+  among.sum(id => count_above(@scores.get(id) else [], mark))
+}
+
+pub spec fn World.is_origin_of(self, answer: Summary) -> Bool {
+  answer.comes_from(Origin { scores: @scores, limit: answer.digest.limit })
+}
 
 // Deals the players evenly to the servers. Scores have a long tail, as in most games, and some
 // servers have stronger players than others, so no one server's scores are a fair sample.
 pub fn World.make_up(fleet: FleetSize, players: Size, seed: Int) -> World {
+  claim result.scores.size == fleet
+  claim result.scores.sum(own => own.size) == players
+
   var scores = List<List<Score>>(), rng = random.new(seed)
   for id in 0..fleet {
+    invariant scores.sum(own => own.size) == id * (players / fleet) + min(id, players % fleet)
+
     median = 50_000.0 + 100_000.0 * rng.float()
     count = players / fleet + if id < players % fleet { 1 } else { 0 }
     var own = List.filled_by(count, _ => draw_score(median, edit rng))
@@ -42,11 +59,35 @@ pub fn World.summaries(self, limit: SizeLimit) -> List<Summary> {
 }
 
 pub fn World.true_rank(self, among: [ServerId], score: Score) -> Int {
-  1 + among.sum(id => @scores[id].size - @scores[id].partition_point(other => other <= score))
+  proved require every id in among { id < @scores.size }
+  claim result == 1 + @players_above(among, score)
+
+  var ahead = 0
+  for at, id in among {
+    invariant ahead == @players_above(among[..at], score)
+
+    ahead += higher_scores(@scores[id], score)
+  }
+
+  1 + ahead
+}
+
+fn higher_scores(rising: [Score], score: Score) -> Int {
+  proved require rising.is_sorted()
+  claim result == count_above(rising, score)
+
+  first_higher = rising.partition_point(other => other <= score)
+  prove count_above(rising[..first_higher], score) == 0
+  prove count_above(rising[first_higher..], score) == rising.size - first_higher
+  rising.size - first_higher
 }
 
 // The lowest score whose true rank is within `places`.
 pub fn World.true_cutoff(self, among: [ServerId], places: Int) -> Score {
+  proved require every id in among { id < @scores.size }
+  claim result == max_score or @players_above(among, result) < places
+  claim result == 0 or @players_above(among, result - 1) >= places
+
   var low = 0, high = max_score
   while low < high {
     middle = (low + high) / 2

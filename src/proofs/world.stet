@@ -1,0 +1,41 @@
+part of world
+
+// The scores that an answer stands for are exactly those of the servers that it lists.
+pub proof fn counts_listed_servers(world: World, answer: Summary) {
+  require world.is_origin_of(answer)
+
+  spec listed = answer.covered.list()
+  claim every id in listed { id < world.scores.size }
+  claim every mark: Int {
+    count_above(answer.digest.scores, mark) == world.players_above(listed, mark)
+  }
+
+  claim answer.digest.players == world.players_above(listed, -1)
+
+  spec counted = answer.sources.map(source => source.server)
+  prove every id: ServerId { counted.count_of(id) == listed.count_of(id) } by {
+    rising_has_no_repeats(listed, id)
+  }
+
+  prove is_permutation(counted, listed)
+  prove every mark: Int {
+    count_above(answer.digest.scores, mark) == world.players_above(listed, mark)
+  } by {
+    sources_add_up(world, answer.sources, mark)
+    permutation_sum(counted, listed, id => count_above(world.scores.get(id) else [], mark))
+  }
+}
+
+proof fn rising_has_no_repeats(ids: [ServerId], id: ServerId) {
+  require every at in 1..ids.size { ids[at - 1] < ids[at] }
+  claim ids.count_of(id) <= 1
+}
+
+proof fn sources_add_up(world: World, sources: [summary.Source], mark: Int) {
+  require every source in sources {
+    source.server < world.scores.size and source.scores == world.scores[source.server]
+  }
+
+  claim count_above(sources.flat_map(source => source.scores), mark)
+    == world.players_above(sources.map(source => source.server), mark)
+}
