@@ -9,6 +9,7 @@ import ./report { Questions }
 import ./rounds { FleetSize }
 import ./server { Tries }
 import ./standing { Prize }
+import ./summary { origin_of }
 import ./world { World }
 
 // Simulates game servers that merge score summaries, and prints the standings that they can tell.
@@ -55,6 +56,17 @@ fn Options.faults(self, edit rng: random.Rng) -> Faults {
 }
 
 fn simulate_fleet(options: Options) -> Text {
+  // The run is the one that was asked for.
+  claim before network.run(firsts, tries, chosen, _, _) {
+    firsts.size == options.servers
+      and origin_of(firsts).limit == options.ranges
+      and origin_of(firsts).scores.sum(own => own.size) == options.players
+      and tries == options.tries
+      and chosen.loss == options.loss
+      and chosen.duplicates == options.duplicates
+      and chosen.max_delay == options.delay
+  }
+
   made_up = World.make_up(options.servers, options.players, options.seed)
   var rng = random.stream(options.seed, 1)
   faults = options.faults(edit rng)
