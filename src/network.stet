@@ -1,6 +1,7 @@
 // A simulated network that delays, reorders, loses and repeats messages, and crashes servers.
 import random
 import ./agenda { Agenda, Event }
+import ./rounds { round_count }
 import ./server { Action, Message, Server, Tries }
 import ./setting { Setting }
 import ./summary { ServerId, Summary, origin_of }
@@ -9,7 +10,7 @@ part proofs/network
 
 pub type Percent = Int where 0 <= it <= 100, "must be from 0 to 100"
 pub type Delay = Duration where it >= 1ms, "must be at least 1ms"
-pub data Crash { server: ServerId, at: Duration }
+pub data Crash { server: ServerId, at: Duration } where at >= 0s
 
 pub data Faults {
   crashes: List<Crash> = [],
@@ -35,12 +36,14 @@ type Network {
   setting: ProofOnly<Setting>,
 }
   claim every event in @agenda.pending { may_happen(@setting, event) }
+  claim @setting.max_delay == @faults.max_delay
   claim every method { identical(@setting, old @setting) }
 
 fn Network.happens(edit self, chance: Percent) -> Bool { @rng.below(100) < chance }
 
 fn Network.send(edit self, from: ServerId, to: ServerId, message: Message, now: Duration) {
-  proved require @setting.may_send(from, to, message)
+  proved require @setting.may_send(from, to, message, now.micros())
+  claim only_adds(old @agenda.pending, @agenda.pending, now)
 
   @traffic.sent += 1
   if @happens(@faults.loss) {
@@ -51,6 +54,8 @@ fn Network.send(edit self, from: ServerId, to: ServerId, message: Message, now: 
   copies = if @happens(@faults.duplicates) { 2 } else { 1 }
   @traffic.duplicated += copies - 1
   for _ in 0..copies {
+    invariant only_adds(old @agenda.pending, @agenda.pending, now)
+
     delay = Duration.from_ms(@rng.between(1, @faults.max_delay.ms()))
     @agenda.add(Event { at: now + delay, server: to, input: :message(from, message) })
   }
@@ -63,9 +68,12 @@ fn Network.carry_out(
   now: Duration,
   watch: fn(Duration, ServerId, Sighting),
 ) {
-  proved require @setting.may_do(id, actions)
+  proved require @setting.may_do(id, actions, now)
+  claim only_adds(old @agenda.pending, @agenda.pending, now)
 
   for action in actions {
+    invariant only_adds(old @agenda.pending, @agenda.pending, now)
+
     match action {
       :send(to, message) => @send(id, to, message, now)
       :note(round, step) => watch(now, id, :step(round, step))
@@ -82,6 +90,10 @@ fn Network.deliver(
 ) {
   proved require node.id == event.server and identical(node.setting, @setting)
   proved require may_happen(@setting, event)
+  proved require event.input is not :crash
+  proved require node.is_on_time(event.at) and is_tended(node, @agenda.pending + [event])
+  claim node.is_on_time(event.at) and is_tended(node, @agenda.pending)
+  claim only_adds(old @agenda.pending, @agenda.pending, event.at)
   claim node.id == event.server and identical(node.setting, @setting)
 
   earlier_alarm = node.alarm
@@ -100,11 +112,23 @@ fn Network.deliver(
 // The machine that a server runs on.
 data Host { node: Server, crashed_at: Duration? = none }
 
-type Simulation { hosts: List<Host>, network: Network, last_answer_at: Duration = 0s }
+type Simulation {
+  hosts: List<Host>,
+  network: Network,
+  last_answer_at: Duration = 0s,
+  now: ProofOnly<Duration> = proof_only(0s),
+}
   claim @hosts.size == @network.setting.fleet
   claim every id, host in @hosts {
     host.node.id == id and identical(host.node.setting, @network.setting)
   }
+  claim every event in @network.agenda.pending { event.at >= @now }
+  claim every host in @hosts {
+    if host.crashed_at is none {
+      host.node.is_on_time(@now) and is_tended(host.node, @network.agenda.pending)
+    }
+  }
+  claim @last_answer_at.micros() <= @network.setting.last_deadline()
 
 fn Simulation.new(
   take summaries: List<Summary>,
@@ -114,29 +138,37 @@ fn Simulation.new(
 ) -> Simulation {
   proved require every id, own in summaries { own.is_first_of(id, origin_of(summaries)) }
   proved require every crash in faults.crashes { crash.server < summaries.size }
-  claim result.hosts.size == summaries.size
-    and result.network.setting.origin == origin_of(summaries)
+  claim identical(result.network.setting, setting_of(summaries, tries, faults))
 
   fleet = summaries.size
-  setting: ProofOnly<Setting> = proof_only(Setting { fleet, origin: origin_of(summaries) })
+  setting: ProofOnly<Setting> = proof_only(setting_of(summaries, tries, faults))
   var agenda = Agenda(), hosts = List<Host>()
 
   // Crashes are scheduled first, so a server does nothing at the instant of its crash.
   for crash in faults.crashes {
-    invariant every event in agenda.pending { may_happen(setting, event) }
+    invariant every event in agenda.pending { may_happen(setting, event) and event.at >= 0s }
 
     agenda.add(Event { at: crash.at, server: crash.server, input: :crash })
   }
 
   for id, own in take summaries {
-    invariant every event in agenda.pending { may_happen(setting, event) }
+    invariant every event in agenda.pending { may_happen(setting, event) and event.at >= 0s }
     invariant hosts.size == id
     invariant every at, host in hosts {
       host.node.id == at and identical(host.node.setting, setting)
     }
 
-    hosts.push(Host { node: Server(id, fleet, own, tries, setting) })
+    invariant every host in hosts {
+      host.node.alarm == 0s and is_tended(host.node, agenda.pending)
+    }
+
+    spec earlier = agenda.pending
     agenda.add(Event { at: 0s, server: id, input: :alarm })
+    prove every host in hosts { is_tended(host.node, agenda.pending) } by {
+      adding_keeps_tended(host.node, earlier, agenda.pending, 0s)
+    }
+
+    hosts.push(Host { node: Server(id, fleet, own, tries, setting) })
   }
 
   Simulation { hosts, network: Network { faults, rng, agenda, setting } }
@@ -145,8 +177,22 @@ fn Simulation.new(
 // Makes the next event happen. Returns false if there's none left.
 fn Simulation.step(edit self, watch: fn(Duration, ServerId, Sighting)) -> Bool {
   claim identical(@network.setting, old @network.setting)
+  claim result or @network.agenda.pending.is_empty()
 
+  spec all = @network.agenda.pending
   event = @network.agenda.next() else return false
+  spec rest = @network.agenda.pending
+  prove every each in @hosts {
+    if each.crashed_at is none {
+      each.node.is_on_time(event.at)
+        and is_tended(each.node, rest + [event])
+        and (each.node.id == event.server or is_tended(each.node, rest))
+    }
+  } by {
+    taking_keeps_tended(each.node, all, rest, event)
+  }
+
+  @now = proof_only(event.at)
   edit host = @hosts[event.server]
   if host.crashed_at is not none { return true }
   if event.input is :crash {
@@ -156,7 +202,14 @@ fn Simulation.step(edit self, watch: fn(Duration, ServerId, Sighting)) -> Bool {
   }
 
   was_waiting = host.node.alarm is not none
+  proof server.finishes_in_time(host.node)
   @network.deliver(event, edit host.node, watch)
+  prove every each in old @hosts {
+    if is_tended(each.node, rest) { is_tended(each.node, @network.agenda.pending) }
+  } by {
+    adding_keeps_tended(each.node, rest, @network.agenda.pending, event.at)
+  }
+
   if was_waiting and host.node.alarm is none {
     @last_answer_at = event.at
     watch(event.at, event.server, :finished(answer_of(host.node).covered.count()))
@@ -182,6 +235,11 @@ pub fn run(
     }
   }
 
+  // Whatever fails, nobody waits for longer than this.
+  spec doublings = round_count((old summaries).size)
+  claim result.last_answer_at.micros()
+    <= doublings * (faults.max_delay.micros() + 100_000 + 100_000 * doublings * tries)
+
   var simulation = Simulation(summaries, tries, faults, rng)
   spec setting = simulation.network.setting
   while simulation.step(watch) {
@@ -196,9 +254,14 @@ pub fn run(
 }
 
 fn Host.fate(self) -> Fate {
+  proved require @crashed_at is not none or @node.alarm is none
+
   if @crashed_at is some(at) { :crashed(at) } else { :answered(answer_of(@node)) }
 }
 
 fn answer_of(node: Server) -> Frozen<Summary> {
+  proved require node.alarm is none
+  claim never panics
+
   node.answer() else panic("a server with no alarm set has its answer")
 }

@@ -5,8 +5,13 @@
 // own, while the partner does the same. If the partner stays silent it asks substitutes, and if the
 // whole half does, it goes on without them.
 import ./rounds { FleetSize, Round, is_schedule }
-import ./setting { Setting, halves_never_overlap, may_go_on_without, may_hold_merged, may_hold_own }
+import ./setting {
+  Setting, deadlines_rise, halves_never_overlap, may_go_on_without, may_hold_merged, may_hold_own,
+  round_has_room,
+}
 import ./summary { ServerId, Summary }
+
+part proofs/server
 
 pub const retry_interval = 100ms
 
@@ -43,12 +48,30 @@ pub type Server {
   pub readonly alarm: Duration? = 0s,
   pub readonly setting: ProofOnly<Setting>,
 }
-  claim @summaries.size >= 1
+  claim 1 <= @summaries.size <= @rounds.size + 1
   claim every kept in @summaries { kept.covered.has(@id) }
   claim @id < @setting.fleet and is_schedule(@rounds, @id, @setting.fleet)
   claim every round, kept in @summaries { @setting.may_hold(@id, round, kept.value) }
   claim every waiter in @waiters { @setting.are_opposite(@id, waiter.id, waiter.round) }
+  claim @wave <= @rounds.size and @unanswered <= @tries and @tries == @setting.tries
+  claim if @unanswered > 0 { @wave < @rounds.size and @summaries.size <= @rounds.size }
+  // It has an alarm set until it has its answer, and it's never behind its deadlines.
+  claim if @alarm is some(due) {
+    due.micros() <= @setting.latest_alarm(@summaries.size - 1, @wave, @unanswered)
+  } else {
+    @summaries.size == @rounds.size + 1
+  }
   claim every method { @id == old @id and identical(@setting, old @setting) }
+
+// It hasn't slept through its alarm, and the clock hasn't gone back since it set it.
+pub spec fn Server.is_on_time(self, now: Duration) -> Bool {
+  if @alarm is some(due) { now <= due and due.micros() <= now.micros() + 100_000 }
+}
+
+// It has just sent its requests, or has finished.
+pub spec fn Server.has_acted(self, now: Duration) -> Bool {
+  if @alarm is some(due) { due.micros() == now.micros() + 100_000 }
+}
 
 pub fn Server.new(
   id: ServerId,
@@ -59,21 +82,31 @@ pub fn Server.new(
 ) -> Server {
   require own.covered.has(id)
   proved require fleet == setting.fleet and id < fleet and own.is_first_of(id, setting.origin)
-  claim result.id == id and identical(result.setting, setting)
+  proved require tries == setting.tries
+  claim result.id == id and identical(result.setting, setting) and result.alarm == 0s
 
+  prove setting.deadline(0) == 0
+  proof if fleet > 1 { round_has_room(setting, 0, 0) }
   proof may_hold_own(setting, id, own)
   Server { id, rounds: rounds.schedule(id, fleet), tries, summaries: [Frozen.of(own)], setting }
 }
 
 // Returns none until every round is over.
 pub fn Server.answer(self) -> Frozen<Summary>? {
+  claim if @alarm is none { result is not none }
   claim if result is some(last) { last.covered.has(@id) and last.comes_from(@setting.origin) }
 
   @summaries.get(@rounds.size)
 }
 
 pub fn Server.wake(edit self, now: Duration) -> List<Action> {
-  claim @setting.may_do(@id, result)
+  proved require @is_on_time(now)
+  claim @setting.may_do(@id, result, now)
+  claim if old @alarm == now {
+    @has_acted(now)
+  } else {
+    identical(self, old self) and result.is_empty()
+  }
 
   var actions = List<Action>()
   if @alarm is not some(due) or now < due { return actions }
@@ -91,18 +124,24 @@ pub fn Server.wake(edit self, now: Duration) -> List<Action> {
 }
 
 pub fn Server.receive(edit self, from: ServerId, message: Message, now: Duration) -> List<Action> {
-  proved require @setting.may_send(from, @id, message)
-  claim @setting.may_do(@id, result)
+  proved require @setting.may_send(from, @id, message, now.micros() - @setting.max_delay.micros())
+  proved require @is_on_time(now)
+  claim @setting.may_do(@id, result, now)
+  claim @alarm == old @alarm or @has_acted(now)
 
   var actions = List<Action>()
   match message {
     :request(round) => if @summaries.get(round) is some(kept) {
       actions.push(:send(from, :reply(round, kept)))
     } else {
+      proof meets_deadline(self, round)
       @waiters.push_unique(Waiter { id: from, round })
       actions.push(:send(from, :busy(round)))
     }
-    :busy(round) => if round == @round() { @unanswered = 0 }
+    :busy(round) => if round == @round() {
+      proof round_has_room(@setting, round, @wave)
+      @unanswered = 0
+    }
     // A reply for an earlier round is a repeat, or came too late.
     :reply(round, theirs) => if round == @round() and round < @rounds.size {
       @merge(from, theirs.value, now, edit actions)
@@ -123,8 +162,9 @@ fn Server.merge(
 ) {
   proved require @setting.are_opposite(from, @id, @round())
     and @setting.may_hold(from, @round(), theirs)
-  proved require @setting.may_do(@id, actions)
-  claim @setting.may_do(@id, actions)
+  proved require @setting.may_do(@id, actions, now)
+  proved require @is_on_time(now)
+  claim @setting.may_do(@id, actions, now) and @has_acted(now)
 
   // The schedule keeps the halves apart, so a reply is never refused.
   claim @round() > old @round()
@@ -144,22 +184,26 @@ fn Server.merge(
 
 // Sends this wave's requests, after finishing any round that has nobody left to ask.
 fn Server.ask(edit self, now: Duration, edit actions: List<Action>) {
-  proved require @setting.may_do(@id, actions)
-  claim @setting.may_do(@id, actions)
+  require now + retry_interval - now == retry_interval  // The clock stops after 36,000 years.
+  proved require @setting.may_do(@id, actions, now)
+  proved require @is_on_time(now) and @unanswered < @tries
+  claim @setting.may_do(@id, actions, now) and @has_acted(now)
   claim @round() >= old @round()
 
   while @round() < @rounds.size {
-    invariant @setting.may_do(@id, actions)
+    invariant @setting.may_do(@id, actions, now)
+    invariant @is_on_time(now) and @unanswered < @tries
 
     contacts = @rounds[@round()].contacts(@id, @wave)
     if not contacts.is_empty() {
       for to in contacts {
-        invariant @setting.may_do(@id, actions)
+        invariant @setting.may_do(@id, actions, now)
 
         proof rounds.halves_agree(@id, to, @setting.fleet, @round())
         actions.push(:send(to, :request(@round())))
       }
 
+      proof rounds.waves_are_few(@id, @setting.fleet, @round(), @wave)
       @unanswered += 1
       @alarm = now + retry_interval
       return
@@ -174,15 +218,19 @@ fn Server.ask(edit self, now: Duration, edit actions: List<Action>) {
 
 fn Server.finish_round(edit self, outcome: Frozen<Summary>, edit actions: List<Action>) {
   proved require outcome.covered.has(@id) and @setting.may_hold(@id, @round() + 1, outcome.value)
-  proved require @setting.may_do(@id, actions)
-  claim @setting.may_do(@id, actions)
-  claim @round() == old @round() + 1
+  proved require @round() < @rounds.size
+  claim @setting.may_add(@id, old actions, actions)
+  claim @round() == old @round() + 1 and @alarm == old @alarm and @unanswered == 0
 
+  proof meets_deadline(self, @round() + 1)
+  proof if @round() + 1 < @rounds.size { round_has_room(@setting, @round() + 1, 0) }
   @summaries.push(outcome)
   @wave = 0
   @unanswered = 0
   next = @round()
   for waiter in @waiters {
+    invariant @setting.may_add(@id, old actions, actions)
+
     if waiter.round == next { actions.push(:send(waiter.id, :reply(next, outcome))) }
   }
 

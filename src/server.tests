@@ -25,8 +25,14 @@ fn shown(actions: [Action]) -> Text {
 fn Server.covers(self) -> List<ServerId>? { (try @answer()).covered.list() }
 
 fn first_of(fleet: Size, tries: Tries) -> Server {
-  setting: ProofOnly<Setting> =
-    proof_only(Setting { fleet, origin: Origin { scores: List.filled(fleet, [500]), limit: 8 } })
+  setting: ProofOnly<Setting> = proof_only(
+    Setting {
+      fleet,
+      origin: Origin { scores: List.filled(fleet, [500]), limit: 8 },
+      tries,
+      max_delay: 1s,
+    }
+  )
 
   Server(0, fleet, own(0), tries, setting)
 }

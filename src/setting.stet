@@ -1,13 +1,30 @@
 // The terms in which the servers' and the network's proofs rely on each other. None of it is built,
 // so no server can act on what's here.
 import ./rounds { group, other_half, round_count }
-import ./server { Action, Message }
+import ./server { Action, Message, Tries }
 import ./summary { Origin, ServerId, Summary }
 
 part proofs/setting
 
 // What stays the same throughout a run.
-pub spec data Setting { fleet: Size, origin: Origin }
+pub spec data Setting { fleet: Size, origin: Origin, tries: Tries, max_delay: Duration }
+  where max_delay >= 0s
+
+// Every server that's up has started this round by now. Times here are in microseconds, since a
+// Duration has a limit. A round can last until the last busy message arrives, then until the next
+// alarm, and then for every try of every wave.
+pub spec fn Setting.deadline(self, round: Int) -> Int {
+  opaque
+  round * (@max_delay.micros() + 100_000 + 100_000 * round_count(@fleet) * @tries)
+}
+
+pub spec fn Setting.last_deadline(self) -> Int { @deadline(round_count(@fleet)) }
+
+// The latest that a server's alarm can be set for, with time left for its remaining tries.
+pub spec fn Setting.latest_alarm(self, round: Int, wave: Int, unanswered: Int) -> Int {
+  if round >= round_count(@fleet) { return @deadline(round) }
+  @deadline(round + 1) - 100_000 * ((round_count(@fleet) - wave) * @tries - unanswered)
+}
 
 // Server `id` may start this round with this summary: it has real scores, from its own group only.
 pub spec fn Setting.may_hold(self, id: ServerId, round: Int, summary: Summary) -> Bool {
@@ -26,16 +43,28 @@ pub spec fn Setting.are_opposite(self, a: ServerId, b: ServerId, round: Int) -> 
     and other_half(b, @fleet, round).has(a)
 }
 
-pub spec fn Setting.may_send(self, from: ServerId, to: ServerId, message: Message) -> Bool {
+pub spec fn Setting.may_send(
+  self,
+  from: ServerId,
+  to: ServerId,
+  message: Message,
+  at: Int,
+) -> Bool {
   match message {
     :request(round) => @are_opposite(from, to, round)
-    :busy(round) => @are_opposite(from, to, round)
+    :busy(round) => @are_opposite(from, to, round) and at <= @deadline(round)
     :reply(round, sent) => @are_opposite(from, to, round) and @may_hold(from, round, sent.value)
   }
 }
 
-pub spec fn Setting.may_do(self, id: ServerId, actions: [Action]) -> Bool {
+pub spec fn Setting.may_do(self, id: ServerId, actions: [Action], now: Duration) -> Bool {
   every action in actions {
-    if action is :send(to, message) { @may_send(id, to, message) }
+    if action is :send(to, message) { @may_send(id, to, message, now.micros()) }
+  }
+}
+
+pub spec fn Setting.may_add(self, id: ServerId, before: [Action], after: [Action]) -> Bool {
+  every now: Duration {
+    if @may_do(id, before, now) { @may_do(id, after, now) }
   }
 }

@@ -22,6 +22,13 @@ pub proof fn groups_double(id: ServerId, fleet: Size, round: Int) {
   if round < round_count(fleet) { groups_double(id, fleet, round + 1) }
 }
 
+pub proof fn waves_are_few(id: ServerId, fleet: Size, round: Size, wave: Size) {
+  require round < round_count(fleet), asked_before(wave) < other_half(id, fleet, round).length()
+  claim wave <= round
+
+  groups_double(id, fleet, round)
+}
+
 // Whoever a server asks in a round has the same two halves in that round, the other way around.
 pub proof fn halves_agree(id: ServerId, partner: ServerId, fleet: Size, round: Int) {
   require id < fleet, round < round_count(fleet), other_half(id, fleet, round).has(partner)

@@ -47,3 +47,15 @@ pub proof fn may_go_on_without(setting: Setting, id: ServerId, round: Int, mine:
 
   rounds.halves_join(id, setting.fleet, round)
 }
+
+pub proof fn deadlines_rise(setting: Setting, earlier: Int, later: Int) {
+  require earlier <= later
+  claim setting.deadline(earlier) <= setting.deadline(later)
+}
+
+// A server can start its tries again on any busy message that was sent in time.
+pub proof fn round_has_room(setting: Setting, round: Int, wave: Int) {
+  require round < round_count(setting.fleet), wave >= 0
+  claim setting.deadline(round) + setting.max_delay.micros() + 100_000
+    <= setting.latest_alarm(round, wave, 0)
+}
