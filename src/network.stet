@@ -43,6 +43,7 @@ fn Network.happens(edit self, chance: Percent) -> Bool { @rng.below(100) < chanc
 
 fn Network.send(edit self, from: ServerId, to: ServerId, message: Message, now: Duration) {
   proved require @setting.may_send(from, to, message, now.micros())
+  claim @load() <= old @load() + 2 * weight(message)
   claim only_adds(old @agenda.pending, @agenda.pending, now)
 
   @traffic.sent += 1
@@ -53,7 +54,8 @@ fn Network.send(edit self, from: ServerId, to: ServerId, message: Message, now: 
 
   copies = if @happens(@faults.duplicates) { 2 } else { 1 }
   @traffic.duplicated += copies - 1
-  for _ in 0..copies {
+  for sent in 0..copies {
+    invariant @load() == old @load() + sent * weight(message)
     invariant only_adds(old @agenda.pending, @agenda.pending, now)
 
     delay = Duration.from_ms(@rng.between(1, @faults.max_delay.ms()))
@@ -69,9 +71,11 @@ fn Network.carry_out(
   watch: fn(Duration, ServerId, Sighting),
 ) {
   proved require @setting.may_do(id, actions, now)
+  claim @load() <= old @load() + actions.sum(action => action_weight(action))
   claim only_adds(old @agenda.pending, @agenda.pending, now)
 
-  for action in actions {
+  for at, action in actions {
+    invariant @load() <= old @load() + actions[..at].sum(done => action_weight(done))
     invariant only_adds(old @agenda.pending, @agenda.pending, now)
 
     match action {
@@ -94,6 +98,8 @@ fn Network.deliver(
   proved require node.is_on_time(event.at) and is_tended(node, @agenda.pending + [event])
   claim node.is_on_time(event.at) and is_tended(node, @agenda.pending)
   claim only_adds(old @agenda.pending, @agenda.pending, event.at)
+  claim node.work_left() < (old node).work_left()
+    or (node.work_left() == (old node).work_left() and @load() < old @load() + event_weight(event))
   claim node.id == event.server and identical(node.setting, @setting)
 
   earlier_alarm = node.alarm
@@ -179,6 +185,12 @@ fn Simulation.step(edit self, watch: fn(Duration, ServerId, Sighting)) -> Bool {
   claim identical(@network.setting, old @network.setting)
   claim result or @network.agenda.pending.is_empty()
 
+  // Each event brings a server nearer to its last deadline, or else leaves less in the network.
+  claim if result {
+    work_left(@hosts) < work_left(old @hosts)
+      or (work_left(@hosts) == work_left(old @hosts) and @network.load() < (old @network).load())
+  }
+
   spec all = @network.agenda.pending
   event = @network.agenda.next() else return false
   spec rest = @network.agenda.pending
@@ -243,6 +255,7 @@ pub fn run(
   var simulation = Simulation(summaries, tries, faults, rng)
   spec setting = simulation.network.setting
   while simulation.step(watch) {
+    decreases (work_left(simulation.hosts), simulation.network.load())
     invariant identical(simulation.network.setting, setting)
   }
 
@@ -251,6 +264,19 @@ pub fn run(
     traffic: simulation.network.traffic,
     last_answer_at: simulation.last_answer_at,
   }
+}
+
+// Every run ends. That's claimed here, since an onlooker that prints may block for ever.
+pub fn run_unwatched(
+  take summaries: List<Summary>,
+  tries: Tries,
+  faults: Faults,
+  take rng: random.Rng,
+) -> Outcome {
+  proved require every id, own in summaries { own.is_first_of(id, origin_of(summaries)) }
+  claim terminates
+
+  run(summaries, tries, faults, rng, (_, _, _) => {})
 }
 
 fn Host.fate(self) -> Fate {

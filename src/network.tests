@@ -11,7 +11,7 @@ fn scores_of(id: ServerId) -> List<Score> {
 
 fn play(fleet: Size, faults: Faults, seed: Int = 1, tries: Tries = 3) -> Outcome {
   summaries = List.filled_by(fleet, id => Summary.of(id, scores_of(id), 24))
-  run(summaries, tries, faults, random.new(seed), (_, _, _) => {})
+  run_unwatched(summaries, tries, faults, random.new(seed))
 }
 
 fn coverage(outcome: Outcome) -> List<List<ServerId>?> {

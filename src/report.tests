@@ -9,7 +9,7 @@ test servers {
 
 fn report_of(players: Size, faults: Faults) -> Text {
   world = World.make_up(3, players, 1)
-  outcome = network.run(world.summaries(40), 2, faults, random.new(1), (_, _, _) => {})
+  outcome = network.run_unwatched(world.summaries(40), 2, faults, random.new(1))
   questions = Questions { scores: [100_000], prizes: [:top_share(1000), :top_places(500)] }
   overview(outcome) + answers(outcome, world, questions)
 }

@@ -73,6 +73,22 @@ pub spec fn Server.has_acted(self, now: Duration) -> Bool {
   if @alarm is some(due) { due.micros() == now.micros() + 100_000 }
 }
 
+// This falls whenever the server's alarm rings or it ends a round.
+pub spec fn Server.work_left(self) -> Int {
+  claim result >= 0
+
+  due = @alarm else return 0
+  proof finishes_in_time(self)
+  1 + (@setting.last_deadline() - due.micros()) + (@rounds.size - @round())
+}
+
+pub spec fn is_response(message: Message, round: Int) -> Bool {
+  match message {
+    :request(_) => false
+    :busy(about) | :reply(about, _) => about == round
+  }
+}
+
 pub fn Server.new(
   id: ServerId,
   fleet: FleetSize,
@@ -103,7 +119,7 @@ pub fn Server.wake(edit self, now: Duration) -> List<Action> {
   proved require @is_on_time(now)
   claim @setting.may_do(@id, result, now)
   claim if old @alarm == now {
-    @has_acted(now)
+    @has_acted(now) and @work_left() < old @work_left()
   } else {
     identical(self, old self) and result.is_empty()
   }
@@ -127,7 +143,23 @@ pub fn Server.receive(edit self, from: ServerId, message: Message, now: Duration
   proved require @setting.may_send(from, @id, message, now.micros() - @setting.max_delay.micros())
   proved require @is_on_time(now)
   claim @setting.may_do(@id, result, now)
-  claim @alarm == old @alarm or @has_acted(now)
+
+  // A request always gets one response, at once.
+  claim if message is :request(round) {
+    result.size == 1
+      and result[0] is :send(to, response)
+      and to == from
+      and is_response(response, round)
+  }
+
+  // A reply for the present round ends it, and nothing else does.
+  claim if message is :reply(round, _) and round == old @round() {
+    @round() > round and @has_acted(now) and @work_left() < old @work_left()
+  } else {
+    @round() == old @round()
+      and @alarm == old @alarm
+      and (message is :request(_) or result.is_empty())
+  }
 
   var actions = List<Action>()
   match message {
@@ -151,7 +183,7 @@ pub fn Server.receive(edit self, from: ServerId, message: Message, now: Duration
   actions
 }
 
-fn Server.round(self) -> Size { @summaries.size - 1 }
+pub fn Server.round(self) -> Size { @summaries.size - 1 }
 
 fn Server.merge(
   edit self,

@@ -45,3 +45,30 @@ proof fn taking_keeps_tended(node: Server, before: [Event], after: [Event], take
 
   permutation_has_same_items(after + [taken], before)
 }
+
+// A request weighs more than the two copies of a response that it can lead to.
+spec fn weight(message: Message) -> Int {
+  if message is :request(_) { 3 } else { 1 }
+}
+
+spec fn event_weight(event: Event) -> Int {
+  claim result >= 1
+
+  if event.input is :message(_, message) { weight(message) } else { 1 }
+}
+
+spec fn action_weight(action: Action) -> Int {
+  if action is :send(_, message) { 2 * weight(message) } else { 0 }
+}
+
+spec fn Network.load(self) -> Int {
+  claim result >= 0
+
+  @agenda.pending.sum(event => event_weight(event))
+}
+
+spec fn work_left(hosts: [Host]) -> Int {
+  claim result >= 0
+
+  hosts.sum(host => host.node.work_left())
+}
