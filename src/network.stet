@@ -2,7 +2,7 @@
 import random
 import ./agenda { Agenda, Event }
 import ./rounds { round_count }
-import ./server { Action, Message, Server, Tries }
+import ./server { Action, Message, Server, Tries, is_response }
 import ./setting { Setting }
 import ./summary { ServerId, Summary, origin_of }
 
@@ -17,6 +17,13 @@ pub data Faults {
   loss: Percent = 0,
   duplicates: Percent = 0,
   max_delay: Delay = 40ms,
+}
+
+// No message is lost, and each takes under 50ms. They may still be repeated and reordered.
+pub spec fn Faults.is_sound(self) -> Bool { @loss == 0 and @max_delay < 50ms }
+
+pub spec fn Faults.spares(self, id: Int) -> Bool {
+  every crash in @crashes { crash.server != id }
 }
 
 // How a server ended up. One that crashes has no answer to give, even if it had finished.
@@ -36,7 +43,7 @@ type Network {
   setting: ProofOnly<Setting>,
 }
   claim every event in @agenda.pending { may_happen(@setting, event) }
-  claim @setting.max_delay == @faults.max_delay
+  claim @setting.max_delay == @faults.max_delay and @setting.is_sound == @faults.is_sound()
   claim every method { identical(@setting, old @setting) }
 
 fn Network.happens(edit self, chance: Percent) -> Bool { @rng.below(100) < chance }
@@ -44,6 +51,7 @@ fn Network.happens(edit self, chance: Percent) -> Bool { @rng.below(100) < chanc
 fn Network.send(edit self, from: ServerId, to: ServerId, message: Message, now: Duration) {
   proved require @setting.may_send(from, to, message, now.micros())
   claim @load() <= old @load() + 2 * weight(message)
+  claim if @setting.is_sound { is_on_its_way(@agenda.pending, from, to, message, now) }
   claim only_adds(old @agenda.pending, @agenda.pending, now)
 
   @traffic.sent += 1
@@ -56,6 +64,10 @@ fn Network.send(edit self, from: ServerId, to: ServerId, message: Message, now: 
   @traffic.duplicated += copies - 1
   for sent in 0..copies {
     invariant @load() == old @load() + sent * weight(message)
+    invariant if @setting.is_sound and sent > 0 {
+      is_on_its_way(@agenda.pending, from, to, message, now)
+    }
+
     invariant only_adds(old @agenda.pending, @agenda.pending, now)
 
     delay = Duration.from_ms(@rng.between(1, @faults.max_delay.ms()))
@@ -72,10 +84,12 @@ fn Network.carry_out(
 ) {
   proved require @setting.may_do(id, actions, now)
   claim @load() <= old @load() + actions.sum(action => action_weight(action))
+  claim if @setting.is_sound { are_on_their_way(@agenda.pending, id, actions, now) }
   claim only_adds(old @agenda.pending, @agenda.pending, now)
 
   for at, action in actions {
     invariant @load() <= old @load() + actions[..at].sum(done => action_weight(done))
+    invariant if @setting.is_sound { are_on_their_way(@agenda.pending, id, actions[..at], now) }
     invariant only_adds(old @agenda.pending, @agenda.pending, now)
 
     match action {
@@ -95,7 +109,8 @@ fn Network.deliver(
   proved require node.id == event.server and identical(node.setting, @setting)
   proved require may_happen(@setting, event)
   proved require event.input is not :crash
-  proved require node.is_on_time(event.at) and is_tended(node, @agenda.pending + [event])
+  proved require is_ready_for(node, event, @agenda.pending)
+  claim is_settled(@setting, event, @agenda.pending)
   claim node.is_on_time(event.at) and is_tended(node, @agenda.pending)
   claim only_adds(old @agenda.pending, @agenda.pending, event.at)
   claim node.work_left() < (old node).work_left()
@@ -134,6 +149,7 @@ type Simulation {
       host.node.is_on_time(@now) and is_tended(host.node, @network.agenda.pending)
     }
   }
+  claim every id, host in @hosts { host.crashed_at is none or @network.setting.crashing.has(id) }
   claim @last_answer_at.micros() <= @network.setting.last_deadline()
 
 fn Simulation.new(
@@ -165,7 +181,7 @@ fn Simulation.new(
     }
 
     invariant every host in hosts {
-      host.node.alarm == 0s and is_tended(host.node, agenda.pending)
+      host.crashed_at is none and host.node.alarm == 0s and is_tended(host.node, agenda.pending)
     }
 
     spec earlier = agenda.pending
@@ -195,36 +211,32 @@ fn Simulation.step(edit self, watch: fn(Duration, ServerId, Sighting)) -> Bool {
   event = @network.agenda.next() else return false
   spec rest = @network.agenda.pending
   prove every each in @hosts {
-    if each.crashed_at is none {
-      each.node.is_on_time(event.at)
-        and is_tended(each.node, rest + [event])
-        and (each.node.id == event.server or is_tended(each.node, rest))
-    }
+    if each.crashed_at is none { is_ready_for(each.node, event, rest) }
   } by {
     taking_keeps_tended(each.node, all, rest, event)
   }
 
   @now = proof_only(event.at)
   edit host = @hosts[event.server]
-  if host.crashed_at is not none { return true }
-  if event.input is :crash {
+  if host.crashed_at is none and event.input is :crash {
     host.crashed_at = event.at
     watch(event.at, event.server, :crashed)
-    return true
+  } else if host.crashed_at is none {
+    was_waiting = host.node.alarm is not none
+    proof server.finishes_in_time(host.node)
+    @network.deliver(event, edit host.node, watch)
+    if was_waiting and host.node.alarm is none {
+      @last_answer_at = event.at
+      watch(event.at, event.server, :finished(answer_of(host.node).covered.count()))
+    }
   }
 
-  was_waiting = host.node.alarm is not none
-  proof server.finishes_in_time(host.node)
-  @network.deliver(event, edit host.node, watch)
-  prove every each in old @hosts {
-    if is_tended(each.node, rest) { is_tended(each.node, @network.agenda.pending) }
+  prove every id, each in old @hosts {
+    if each.crashed_at is none and id != event.server {
+      is_tended(each.node, @network.agenda.pending)
+    }
   } by {
-    adding_keeps_tended(each.node, rest, @network.agenda.pending, event.at)
-  }
-
-  if was_waiting and host.node.alarm is none {
-    @last_answer_at = event.at
-    watch(event.at, event.server, :finished(answer_of(host.node).covered.count()))
+    others_stay_tended(each.node, rest, event, @network.agenda.pending)
   }
 
   true
@@ -247,6 +259,19 @@ pub fn run(
     }
   }
 
+  // Every server that stays up has an answer, which on a sound network covers all that stay up.
+  claim every id, fate in result.fates {
+    if faults.spares(id) { fate is :answered(_) }
+  }
+
+  claim every fate in result.fates {
+    if faults.is_sound() and fate is :answered(answer) {
+      every id in 0..summaries.size {
+        if faults.spares(id) { answer.covered.has(id) }
+      }
+    }
+  }
+
   // Whatever fails, nobody waits for longer than this.
   spec doublings = round_count((old summaries).size)
   claim result.last_answer_at.micros()
@@ -254,6 +279,10 @@ pub fn run(
 
   var simulation = Simulation(summaries, tries, faults, rng)
   spec setting = simulation.network.setting
+  prove every id in 0..setting.fleet {
+    if faults.spares(id) { not setting.crashing.has(id) }
+  }
+
   while simulation.step(watch) {
     decreases (work_left(simulation.hosts), simulation.network.load())
     invariant identical(simulation.network.setting, setting)

@@ -55,6 +55,9 @@ pub type Server {
   claim every waiter in @waiters { @setting.are_opposite(@id, waiter.id, waiter.round) }
   claim @wave <= @rounds.size and @unanswered <= @tries and @tries == @setting.tries
   claim if @unanswered > 0 { @wave < @rounds.size and @summaries.size <= @rounds.size }
+  claim if @rounds.get(@summaries.size - 1) is some(present) {
+    @setting.may_reach_wave(@id, present, @wave)
+  }
   // It has an alarm set until it has its answer, and it's never behind its deadlines.
   claim if @alarm is some(due) {
     due.micros() <= @setting.latest_alarm(@summaries.size - 1, @wave, @unanswered)
@@ -68,9 +71,25 @@ pub spec fn Server.is_on_time(self, now: Duration) -> Bool {
   if @alarm is some(due) { now <= due and due.micros() <= now.micros() + 100_000 }
 }
 
-// It has just sent its requests, or has finished.
-pub spec fn Server.has_acted(self, now: Duration) -> Bool {
-  if @alarm is some(due) { due.micros() == now.micros() + 100_000 }
+// It has asked this dependable server, and has heard nothing since.
+pub spec fn Server.awaits(self, contact: ServerId) -> Bool {
+  @unanswered > 0
+    and @setting.is_dependable(contact)
+    and @rounds[@round()].is_contact(@id, @wave, contact)
+}
+
+// It has finished, or has just asked everyone that it awaits and set its alarm.
+pub spec fn Server.has_acted(self, now: Duration, actions: [Action]) -> Bool {
+  due = @alarm else return true
+  due.micros() == now.micros() + 100_000 and every contact: ServerId {
+    if @awaits(contact) { has_request(actions, contact, @round()) }
+  }
+}
+
+pub spec fn has_request(actions: [Action], contact: ServerId, round: Size) -> Bool {
+  any action in actions {
+    action is :send(to, :request(about)) and to == contact and about == round
+  }
 }
 
 // This falls whenever the server's alarm rings or it ends a round.
@@ -111,15 +130,24 @@ pub fn Server.new(
 pub fn Server.answer(self) -> Frozen<Summary>? {
   claim if @alarm is none { result is not none }
   claim if result is some(last) { last.covered.has(@id) and last.comes_from(@setting.origin) }
+  claim if result is some(last) {
+    every id in 0..@setting.fleet {
+      if @setting.is_dependable(id) { last.covered.has(id) }
+    }
+  }
 
   @summaries.get(@rounds.size)
 }
 
 pub fn Server.wake(edit self, now: Duration) -> List<Action> {
   proved require @is_on_time(now)
+  proved require if @alarm == now {
+    every contact: ServerId { not @awaits(contact) }
+  }
+
   claim @setting.may_do(@id, result, now)
   claim if old @alarm == now {
-    @has_acted(now) and @work_left() < old @work_left()
+    @has_acted(now, result) and @work_left() < old @work_left()
   } else {
     identical(self, old self) and result.is_empty()
   }
@@ -152,12 +180,15 @@ pub fn Server.receive(edit self, from: ServerId, message: Message, now: Duration
       and is_response(response, round)
   }
 
-  // A reply for the present round ends it, and nothing else does.
+  // A reply for the present round ends it, and a busy message for that round starts the count of
+  // tries again. No other message affects its wait.
   claim if message is :reply(round, _) and round == old @round() {
-    @round() > round and @has_acted(now) and @work_left() < old @work_left()
+    @round() > round and @has_acted(now, result) and @work_left() < old @work_left()
   } else {
     @round() == old @round()
       and @alarm == old @alarm
+      and @wave == old @wave
+      and @unanswered == (if is_response(message, @round()) { 0 } else { old @unanswered })
       and (message is :request(_) or result.is_empty())
   }
 
@@ -196,7 +227,7 @@ fn Server.merge(
     and @setting.may_hold(from, @round(), theirs)
   proved require @setting.may_do(@id, actions, now)
   proved require @is_on_time(now)
-  claim @setting.may_do(@id, actions, now) and @has_acted(now)
+  claim @setting.may_do(@id, actions, now) and @has_acted(now, actions)
 
   // The schedule keeps the halves apart, so a reply is never refused.
   claim @round() > old @round()
@@ -219,7 +250,7 @@ fn Server.ask(edit self, now: Duration, edit actions: List<Action>) {
   require now + retry_interval - now == retry_interval  // The clock stops after 36,000 years.
   proved require @setting.may_do(@id, actions, now)
   proved require @is_on_time(now) and @unanswered < @tries
-  claim @setting.may_do(@id, actions, now) and @has_acted(now)
+  claim @setting.may_do(@id, actions, now) and @has_acted(now, actions)
   claim @round() >= old @round()
 
   while @round() < @rounds.size {
@@ -228,7 +259,8 @@ fn Server.ask(edit self, now: Duration, edit actions: List<Action>) {
 
     contacts = @rounds[@round()].contacts(@id, @wave)
     if not contacts.is_empty() {
-      for to in contacts {
+      for at, to in contacts {
+        invariant every asked in contacts[..at] { has_request(actions, asked, @round()) }
         invariant @setting.may_do(@id, actions, now)
 
         proof rounds.halves_agree(@id, to, @setting.fleet, @round())

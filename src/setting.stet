@@ -1,14 +1,25 @@
 // The terms in which the servers' and the network's proofs rely on each other. None of it is built,
 // so no server can act on what's here.
-import ./rounds { group, other_half, round_count }
+import ./rounds { Round, asked_before, group, other_half, round_count }
 import ./server { Action, Message, Tries }
 import ./summary { Origin, ServerId, Summary }
 
 part proofs/setting
 
 // What stays the same throughout a run.
-pub spec data Setting { fleet: Size, origin: Origin, tries: Tries, max_delay: Duration }
-  where max_delay >= 0s
+pub spec data Setting {
+  fleet: Size,
+  origin: Origin,
+  tries: Tries,
+  max_delay: Duration,
+  is_sound: Bool = false,         // whether a response always comes before the next retry is due
+  crashing: List<ServerId> = [],  // the servers that crash at some time
+} where max_delay >= 0s
+
+// Nobody may give up on this server.
+pub spec fn Setting.is_dependable(self, id: ServerId) -> Bool {
+  @is_sound and not @crashing.has(id)
+}
 
 // Every server that's up has started this round by now. Times here are in microseconds, since a
 // Duration has a limit. A round can last until the last busy message arrives, then until the next
@@ -26,11 +37,26 @@ pub spec fn Setting.latest_alarm(self, round: Int, wave: Int, unanswered: Int) -
   @deadline(round + 1) - 100_000 * ((round_count(@fleet) - wave) * @tries - unanswered)
 }
 
-// Server `id` may start this round with this summary: it has real scores, from its own group only.
+// Server `id` may start this round with this summary. It has real scores, from that server's group
+// only, and leaves out no dependable server in the group.
 pub spec fn Setting.may_hold(self, id: ServerId, round: Int, summary: Summary) -> Bool {
   opaque
+  known = group(id, @fleet, round)
   summary.comes_from(@origin) and every member: ServerId {
-    if summary.covered.has(member) { group(id, @fleet, round).has(member) }
+    if summary.covered.has(member) {
+      known.has(member)
+    } else {
+      not (known.has(member) and @is_dependable(member))
+    }
+  }
+}
+
+// The waves before this one asked no dependable server.
+pub spec fn Setting.may_reach_wave(self, id: ServerId, round: Round, wave: Size) -> Bool {
+  every member: ServerId {
+    if round.other.has(member) and @is_dependable(member) {
+      round.turn_of(id, member) >= asked_before(wave)
+    }
   }
 }
 

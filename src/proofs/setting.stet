@@ -3,6 +3,8 @@ part of setting
 pub proof fn may_hold_own(setting: Setting, id: ServerId, own: Summary) {
   require id < setting.fleet, own.is_first_of(id, setting.origin)
   claim setting.may_hold(id, 0, own)
+
+  rounds.groups_double(id, setting.fleet, 0)
 }
 
 // So a server that follows the rules never has to refuse a reply.
@@ -43,6 +45,10 @@ pub proof fn may_hold_merged(
 
 pub proof fn may_go_on_without(setting: Setting, id: ServerId, round: Int, mine: Summary) {
   require round < round_count(setting.fleet), setting.may_hold(id, round, mine)
+  require every member: ServerId {
+    not (other_half(id, setting.fleet, round).has(member) and setting.is_dependable(member))
+  }
+
   claim setting.may_hold(id, round + 1, mine)
 
   rounds.halves_join(id, setting.fleet, round)
