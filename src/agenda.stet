@@ -1,4 +1,6 @@
 // The events that have yet to happen in a simulation.
+must only panic explicitly
+
 import ./server { Message }
 import ./summary { ServerId }
 

@@ -1,4 +1,6 @@
 // A simulated network that delays, reorders, loses and repeats messages, and crashes servers.
+must only panic explicitly
+
 import random
 import ./agenda { Agenda, Event }
 import ./rounds { round_count }
@@ -61,7 +63,7 @@ fn Network.send(edit self, from: ServerId, to: ServerId, message: Message, now: 
   }
 
   copies = if @happens(@faults.duplicates) { 2 } else { 1 }
-  @traffic.duplicated += copies - 1
+  if copies > 1 { @traffic.duplicated += 1 }
   for sent in 0..copies {
     invariant @load() == old @load() + sent * weight(message)
     invariant if @setting.is_sound and sent > 0 {
@@ -302,6 +304,7 @@ pub fn run_unwatched(
   faults: Faults,
   take rng: random.Rng,
 ) -> Outcome {
+  require summaries.size >= 1, faults.crashes.all(crash => crash.server < summaries.size)
   proved require every id, own in summaries { own.is_first_of(id, origin_of(summaries)) }
   claim terminates
 

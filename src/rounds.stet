@@ -2,6 +2,8 @@
 //
 // The fleet is halved again and again, down to single servers. The rounds put those halves back
 // together, smallest first, so the group that a server knows about doubles each time.
+must only panic explicitly
+
 import ./span { Span }
 import ./summary { ServerId }
 
@@ -53,7 +55,7 @@ pub spec fn is_schedule(rounds: [Round], id: ServerId, fleet: Size) -> Bool {
 }
 
 // Every server of a fleet has the same number of rounds.
-pub fn schedule(id: ServerId, fleet: FleetSize) -> List<Round> {
+pub fn schedule(id: ServerId, fleet: Size) -> List<Round> {
   require id < fleet
   claim is_schedule(result, id, fleet)
   claim terminates
@@ -101,6 +103,7 @@ pub spec fn Round.is_contact(self, id: ServerId, wave: Size, contact: ServerId) 
 // waves to search. The result is empty once the whole half has been asked.
 pub fn Round.contacts(self, id: ServerId, wave: Size) -> List<ServerId> {
   require @own.has(id)
+  proved require wave <= 56
   claim every contact: ServerId { result.has(contact) == @is_contact(id, wave, contact) }
   claim result.is_empty() == (asked_before(wave) >= @other.length())
 

@@ -4,6 +4,8 @@
 // In each round, a server asks its partner for the other half's summary and merges that with its
 // own, while the partner does the same. If the partner stays silent it asks substitutes, and if the
 // whole half does, it goes on without them.
+must only panic explicitly
+
 import ./rounds { FleetSize, Round, is_schedule }
 import ./setting {
   Setting, deadlines_rise, halves_never_overlap, may_go_on_without, may_hold_merged, may_hold_own,
@@ -247,12 +249,13 @@ fn Server.merge(
 
 // Sends this wave's requests, after finishing any round that has nobody left to ask.
 fn Server.ask(edit self, now: Duration, edit actions: List<Action>) {
-  require now + retry_interval - now == retry_interval  // The clock stops after 36,000 years.
   proved require @setting.may_do(@id, actions, now)
   proved require @is_on_time(now) and @unanswered < @tries
   claim @setting.may_do(@id, actions, now) and @has_acted(now, actions)
   claim @round() >= old @round()
 
+  retry_at = now + retry_interval
+  if retry_at - now != retry_interval { panic("the clock ran out, after 36,000 years") }
   while @round() < @rounds.size {
     invariant @setting.may_do(@id, actions, now)
     invariant @is_on_time(now) and @unanswered < @tries
@@ -269,7 +272,7 @@ fn Server.ask(edit self, now: Duration, edit actions: List<Action>) {
 
       proof rounds.waves_are_few(@id, @setting.fleet, @round(), @wave)
       @unanswered += 1
-      @alarm = now + retry_interval
+      @alarm = retry_at
       return
     }
 
