@@ -11,3 +11,10 @@ test "random crashes hit different servers while the rounds are going on" (seed:
   expect Set.of(chosen.map(crash => crash.server)).size == 6
   expect chosen.all(crash => crash.server < 8 and 0s <= crash.at <= 30ms)
 }
+
+test "a random crash can hit any server, at any time during the rounds" {
+  var rng = random.new(1), drawn = List<Crash>()
+  for _ in 0..200 { drawn += at_random(1, 8, 2ms, edit rng) }
+  expect Set.of(drawn.map(crash => crash.server)).keys().sorted() == [0, 1, 2, 3, 4, 5, 6, 7]
+  expect Set.of(drawn.map(crash => crash.at.ms())).keys().sorted() == [0, 1, 2, 3, 4, 5, 6]
+}

@@ -25,6 +25,29 @@ test "only the questions that are asked are answered" with scenarios {
   })
 }
 
+test "repeated questions are all answered, in the order that they're asked" with scenarios {
+  with_tool(() => {
+    text = printed("--score 999999 --prize 500 --score 0 --prize 200")
+    expect text.lines().last_items(7).map(line => line.words().list().join(" ")) == [
+      "Score Rank Percentile True rank",
+      "999,999 1 100.00 1",
+      "0 101 0.00 101",
+      "",
+      "Prize Places Cutoff score True cutoff",
+      "top 500 500 too few players -",
+      "top 200 200 too few players -",
+    ]
+  })
+}
+
+test "the seed chooses both the faults and the scores" with scenarios {
+  with_tool(() => {
+    (faults, answer) = printed("--duplicates 50 --seed 7").cut_text("Answer")
+    (other_faults, other_answer) = printed("--duplicates 50 --seed 8").cut_text("Answer")
+    expect faults != other_faults and answer != other_answer
+  })
+}
+
 test "a seed repeats its run, and faults don't change the scores" with scenarios {
   with_tool(() => {
     expect printed("--loss 40 --seed 7") == printed("--loss 40 --seed 7")
@@ -39,6 +62,16 @@ test "servers crash by name or at random" with scenarios {
     expect printed("--crash 1@1s").contains("Answer from servers 0, 2-3\n  Covers servers 0-3: 100")
     expect printed("--crashes 4").contains("No server is left")
   })
+}
+
+test "every named crash happens, and random ones are added over a time that follows --delay" {
+  named: List<Outage> = [Outage { first: 0, last: 1, at: 1s }, Outage { first: 5, last: 5, at: 0s }]
+  options = Options { score: [], prize: [], crash: named, crashes: 20, delay: 1h, trace: false }
+  var rng = random.new(1)
+  chosen = options.faults(edit rng).crashes
+  expect chosen.size == 23
+  expect chosen[..3].map(crash => (crash.server, crash.at)) == [(0, 1s), (1, 1s), (5, 0s)]
+  expect chosen.map(crash => crash.at).max() is some(latest) and 3h < latest <= 6h
 }
 
 test "--ranges is the exact size at which an answer starts to be folded" with scenarios {

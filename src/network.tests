@@ -9,9 +9,12 @@ fn scores_of(id: ServerId) -> List<Score> {
   List.filled_by(id * 5 % 7, at => rng.between(0, if at % 2 == 0 { 3 } else { max_score }))
 }
 
+fn firsts(fleet: Size) -> List<Summary> {
+  List.filled_by(fleet, id => Summary.of(id, scores_of(id), 24))
+}
+
 fn play(fleet: Size, faults: Faults, seed: Int = 1, tries: Tries = 3) -> Outcome {
-  summaries = List.filled_by(fleet, id => Summary.of(id, scores_of(id), 24))
-  run_unwatched(summaries, tries, faults, random.new(seed))
+  run_unwatched(firsts(fleet), tries, faults, random.new(seed))
 }
 
 fn coverage(outcome: Outcome) -> List<List<ServerId>?> {
@@ -60,6 +63,29 @@ test "retries make up for lost and repeated messages" {
   expect coverage(outcome).all(ids => ids?.size == 16)
 }
 
+test "messages are lost, repeated and delayed as often as the faults say" {
+  faults = Faults { loss: 25, duplicates: 60, max_delay: 3500us }
+  var network = Simulation(firsts(2), 3, faults, random.new(1)).network
+  for _ in 0..1000 { network.send(0, 1, :request(0), 10ms) }
+
+  var delays = List<Duration>()
+  while network.agenda.next() is some(event) {
+    if event.input is :message(_, _) { delays.push(event.at - 10ms) }
+  }
+
+  // These ranges are three standard deviations to each side.
+  traffic = network.traffic
+  expect traffic.sent == 1000 and 209 <= traffic.lost <= 291 and 403 <= traffic.duplicated <= 497
+  expect delays.size == traffic.sent - traffic.lost + traffic.duplicated
+  delays.dedup()
+  expect delays == [1ms, 2ms, 3ms]
+}
+
+test "a server that's named twice crashes once, at the earlier time" {
+  crashes: List<Crash> = [Crash { server: 1, at: 9ms }, Crash { server: 1, at: 5ms }]
+  expect play(2, Faults { crashes }).fates[1] is :crashed(at) and at == 5ms
+}
+
 test "on a sound network, each survivor's answer covers every survivor" (
   fleet: SmallFleet,
   drawn: List<(u8, Millis)>,
@@ -86,8 +112,7 @@ test "whatever fails, each survivor has a true answer, and no overlap is ever of
 ) {
   crashes = crashes_in(fleet, drawn)
   faults = Faults { crashes, loss, duplicates, max_delay: Duration.from_ms(1 + delay / 3) }
-  summaries = List.filled_by(fleet, id => Summary.of(id, scores_of(id), 24))
-  outcome = run(summaries, 3, faults, random.new(seed), (_, _, sighting) => {
+  outcome = run(firsts(fleet), 3, faults, random.new(seed), (_, _, sighting) => {
     expect sighting is not :step(_, :refused_overlap(_))
   })
 

@@ -74,6 +74,12 @@ test "each answer is printed once, and the one that covers the most servers come
     """
 }
 
+test "answers are told apart by any server that they cover, even in a large fleet" {
+  world = World.make_up(130, 0, 1)
+  fates = [answered(world, [0, 1, 128]), answered(world, [0, 1, 129])]
+  expect groups(fates).map(group => group.holders) == [[0], [1]]
+}
+
 test "with no players there's a rank, but no percentile or cutoff" {
   lines = report_of(0, Faults {}).lines().map(line => line.words().list().join(" "))
   expect lines.has("100,000 1 - 1") and lines.has("top 10% 0 too few players -")
