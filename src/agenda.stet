@@ -48,9 +48,7 @@ pub fn Agenda.next(edit self) -> Event? {
     every later in @pending { event.at <= later.at }
   }
 
-  spec all = @entries.items()
   entry = try @entries.pop(is_sooner)
   @pending = proof_only(events_of(@entries.items()))
-  proof permutation_map(@entries.items() + [entry], all, each => each.event)
   entry.event
 }

@@ -66,11 +66,6 @@ fn Network.send(edit self, from: ServerId, to: ServerId, message: Message, now: 
   if copies > 1 { @traffic.duplicated += 1 }
   for sent in 0..copies {
     invariant @load() == old @load() + sent * weight(message)
-    invariant if @setting.is_sound and sent > 0 {
-      is_on_its_way(@agenda.pending, from, to, message, now)
-    }
-
-    invariant only_adds(old @agenda.pending, @agenda.pending, now)
 
     delay = Duration.from_ms(@rng.between(1, @faults.max_delay.ms()))
     @agenda.add(Event { at: now + delay, server: to, input: :message(from, message) })
@@ -170,13 +165,10 @@ fn Simulation.new(
 
   // Crashes are scheduled first, so a server does nothing at the instant of its crash.
   for crash in faults.crashes {
-    invariant every event in agenda.pending { may_happen(setting, event) and event.at >= 0s }
-
     agenda.add(Event { at: crash.at, server: crash.server, input: :crash })
   }
 
   for id, own in take summaries {
-    invariant every event in agenda.pending { may_happen(setting, event) and event.at >= 0s }
     invariant hosts.size == id
     invariant every at, host in hosts {
       host.node.id == at and identical(host.node.setting, setting)

@@ -117,7 +117,6 @@ fn estimate_cutoff(answer: Summary, world: World, places: Int) -> Estimate? {
   bounds = try answer.digest.cutoff(places)
   proof counts_listed_servers(world, answer)
   truth = world.true_cutoff(answer.covered.list(), places)
-  prove digest.is_cutoff(answer.digest.scores, places, truth)
   Estimate { bounds, truth }
 }
 

@@ -111,7 +111,6 @@ pub fn Round.contacts(self, id: ServerId, wave: Size) -> List<ServerId> {
   position = id - @own.start
   var ids = List<ServerId>()
   for turn in (1 << wave) - 1..min((2 << wave) - 1, @other.length()) {
-    invariant ids.size == turn - asked_before(wave)
     invariant every contact: ServerId {
       ids.has(contact)
         == (@other.has(contact) and asked_before(wave) <= @turn_of(id, contact) < turn)

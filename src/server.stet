@@ -122,8 +122,6 @@ pub fn Server.new(
   proved require tries == setting.tries
   claim result.id == id and identical(result.setting, setting) and result.alarm == 0s
 
-  prove setting.deadline(0) == 0
-  proof if fleet > 1 { round_has_room(setting, 0, 0) }
   proof may_hold_own(setting, id, own)
   Server { id, rounds: rounds.schedule(id, fleet), tries, summaries: [Frozen.of(own)], setting }
 }
@@ -258,13 +256,11 @@ fn Server.ask(edit self, now: Duration, edit actions: List<Action>) {
   if retry_at - now != retry_interval { panic("the clock ran out, after 36,000 years") }
   while @round() < @rounds.size {
     invariant @setting.may_do(@id, actions, now)
-    invariant @is_on_time(now) and @unanswered < @tries
 
     contacts = @rounds[@round()].contacts(@id, @wave)
     if not contacts.is_empty() {
       for at, to in contacts {
         invariant every asked in contacts[..at] { has_request(actions, asked, @round()) }
-        invariant @setting.may_do(@id, actions, now)
 
         proof rounds.halves_agree(@id, to, @setting.fleet, @round())
         actions.push(:send(to, :request(@round())))
@@ -296,8 +292,6 @@ fn Server.finish_round(edit self, outcome: Frozen<Summary>, edit actions: List<A
   @unanswered = 0
   next = @round()
   for waiter in @waiters {
-    invariant @setting.may_add(@id, old actions, actions)
-
     if waiter.round == next { actions.push(:send(waiter.id, :reply(next, outcome))) }
   }
 

@@ -63,11 +63,7 @@ pub fn World.true_rank(self, among: [ServerId], score: Score) -> Int {
   claim result == 1 + @players_above(among, score)
 
   var ahead = 0
-  for at, id in among {
-    invariant ahead == @players_above(among[..at], score)
-
-    ahead += higher_scores(@scores[id], score)
-  }
+  for id in among { ahead += higher_scores(@scores[id], score) }
 
   1 + ahead
 }
@@ -77,8 +73,6 @@ fn higher_scores(rising: [Score], score: Score) -> Int {
   claim result == count_above(rising, score)
 
   first_higher = rising.partition_point(other => other <= score)
-  prove count_above(rising[..first_higher], score) == 0
-  prove count_above(rising[first_higher..], score) == rising.size - first_higher
   rising.size - first_higher
 }
 

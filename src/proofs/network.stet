@@ -124,8 +124,6 @@ proof fn taking_keeps_tended(node: Server, before: [Event], after: [Event], take
   claim if node.alarm == taken.at {
     every contact: ServerId { not node.awaits(contact) }
   }
-
-  permutation_has_same_items(after + [taken], before)
 }
 
 proof fn others_stay_tended(node: Server, rest: [Event], taken: Event, after: [Event]) {

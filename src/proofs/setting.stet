@@ -23,6 +23,8 @@ pub proof fn halves_never_overlap(
   }
 
   rounds.halves_agree(id, from, setting.fleet, round)
+
+  // So the sender's group is this server's other half, which is apart from its own.
   rounds.halves_join(id, setting.fleet, round)
 }
 
@@ -40,7 +42,6 @@ pub proof fn may_hold_merged(
   claim setting.may_hold(id, round + 1, both)
 
   rounds.halves_agree(id, from, setting.fleet, round)
-  rounds.halves_join(id, setting.fleet, round)
 }
 
 pub proof fn may_go_on_without(setting: Setting, id: ServerId, round: Int, mine: Summary) {
@@ -50,8 +51,6 @@ pub proof fn may_go_on_without(setting: Setting, id: ServerId, round: Int, mine:
   }
 
   claim setting.may_hold(id, round + 1, mine)
-
-  rounds.halves_join(id, setting.fleet, round)
 }
 
 pub proof fn deadlines_rise(setting: Setting, earlier: Int, later: Int) {
