@@ -6,6 +6,8 @@ SPEC.md is a short brief, so these were decided here.
 - **Must the servers agree?** No. Faults can leave them with answers that cover different servers,
   and each answer is right for the servers that it lists.
 - **Does a crashed server come back?** No. Its scores still count if it had passed them on.
+- **When is the network sound?** When it loses no message and each takes under 50ms, so that a
+  response always beats the next retry. It may still repeat and reorder them, and servers may crash.
 
 ## Rules that must always hold
 1. My true rank among the covered servers is never outside the bounds that I'm shown.

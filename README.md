@@ -35,29 +35,59 @@ A q-digest's error is a share of all the players, about half a percent with the 
 ranges. So it's good for percentiles, and rough for the top few places.
 
 ## What's proved
-These hold for any scores, merged in any order.
-- A score's true rank among the scores that went into a summary is within the bounds that the
-  summary gives. So are its percentile, and the cutoff score for any number of prize places.
+**Summaries,** for any scores, merged in any order:
 - Compressing a digest keeps its total count exactly, always ends, and leaves it within its limit.
 - Two summaries are merged if and only if they have no server in common. A summary counts each
   server that it lists exactly once, and no other.
-- Rank bounds are at most 80 × players ÷ the limit on ranges apart.
-- A server's answer covers that server itself.
+- A score's true rank is within the bounds that a summary gives. So are its percentile, and the
+  cutoff score for any number of prize places.
+- Rank bounds are at most 80 × players ÷ the limit on ranges apart. Percentile bounds are the rank
+  bounds as a share of the players, rounded outward by less than 0.01. Each end of a cutoff range
+  is off by at most that same number of places. Where players are sparse, that can still be a wide
+  range of scores.
+- A prize's percentage becomes the fewest places that hold that share of the players.
+
+**Runs,** for any fleet, with any crashes and any lost, repeated or late messages:
+- Each answer counts exactly the made-up scores of the servers that it lists, and fits `--ranges`.
+  The true ranks and cutoffs that the report works out are right for those servers, and are within
+  the bounds that it pairs them with.
+- Both halves of a group agree on each round, the search for substitutes can reach the whole of the
+  other half, and no server ever has to refuse a reply for overlapping.
+- Every run ends, and every server that stays up has an answer that covers itself. With R rounds,
+  that's within R × (`--delay` + 100ms × (R × `--tries` + 1)) of simulated time. That limit is 22.44s
+  by default, and most runs are far quicker.
+- If `--loss` is 0 and `--delay` is under 50ms, each answer covers every server that stays up.
+- The run is started with the given `--servers`, `--players`, `--ranges`, `--tries`, `--loss`,
+  `--duplicates` and `--delay`. The report sorts its answers by how many servers they cover.
+
+**Where the proofs stop:**
+- They end at the report's numbers, and not at its text.
+- They're about this simulated network, in which alarms ring on time and no message is forged.
+- They don't cover a run that panics or runs out of memory. The indexes and arithmetic in rounds,
+  server, agenda and network are proved safe, apart from counters. Those elsewhere are checked at
+  run time, as is the simulated clock's limit of 36,000 years.
+- That a run ends is proved without `--trace`, whose printing can block. Making up the scores isn't
+  proved to end.
 
 ## What's only tested
-- Every server that stays up gets an answer. If no message is lost and each takes under 50ms, that
-  answer covers every server that stayed up.
-- Each server starts from its own scores, and servers with the same coverage have the same answer.
-- Cutoff ranges are no wider than the rank bounds call for.
-- The simulated network, the options, turning a prize's percentage into places, and the printed
-  report, including its true ranks and cutoffs.
+- Reading the options, and turning `--crash`, `--crashes` and `--seed` into faults and scores.
+- That the network really loses, repeats and delays messages as often as it's told to, and that a
+  server that's meant to crash does.
+- Exactly when a server retries or turns to a substitute, and that it sends a summary that was asked
+  for early as soon as it has it.
+- That servers with the same coverage have the same answer, and that the report prints each
+  different answer once, with the servers that hold it.
+- The report's text: its tables, its lists of servers, and putting each number in the right place.
+- That the default run's error is about half a percent. The proved limit there is 4%.
 
 ## The code
 | In src/ | What it holds |
 |-|-|
-| tree, digest, span | The q-digest, with its lemmas in proofs/ |
+| tree, digest, span | The q-digest |
 | summary | A digest and the servers that it covers |
 | rounds, server | The rules that each server follows |
 | standing | Percentiles and prizes |
-| world, crashes, network | The made-up scores, the faults and the simulation |
+| world, crashes | The made-up scores and crashes |
+| agenda, network | The simulation. The claims about a whole run are on `network.run` |
 | report, main | The command |
+| setting, proofs/ | What the servers' and the network's proofs ask of each other, and the lemmas |
