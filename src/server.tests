@@ -94,6 +94,17 @@ test "a partner that was busy and then goes silent gets its tries again, and no 
   expect shown(server.wake(300ms)) == "gave up, ask 2 in 1"
 }
 
+test "a partner isn't given up on because its busy message came late" {
+  var server = first_of(4, tries: 1)
+  _ = server.wake(0s)
+  expect shown(server.receive(1, reply(0, [1]), 10ms)) == "merged 1, ask 2 in 1"
+  expect shown(server.wake(110ms)) == "try [3], ask 3 in 1"
+  _ = server.receive(2, :busy(1), 120ms)
+  expect shown(server.wake(210ms)) == "ask 2 in 1"
+  _ = server.receive(2, reply(1, [2]), 220ms)
+  expect server.covers() == [0, 1, 2]
+}
+
 test "an early request waits for its own round" {
   var server = first_of(8, tries: 2)
   _ = server.wake(0s)
