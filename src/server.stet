@@ -80,6 +80,11 @@ pub spec fn Server.awaits(self, contact: ServerId) -> Bool {
     and @rounds[@round()].is_contact(@id, @wave, contact)
 }
 
+// It hasn't passed this server's wave, or used any of that wave's tries.
+pub spec fn Server.owes_every_try(self, contact: ServerId) -> Bool {
+  @unanswered == 0 and @rounds[@round()].turn_of(@id, contact) >= rounds.asked_before(@wave)
+}
+
 // It has finished, or has just asked everyone that it awaits and set its alarm.
 pub spec fn Server.has_acted(self, now: Duration, actions: [Action]) -> Bool {
   due = @alarm else return true
@@ -179,6 +184,9 @@ pub fn Server.receive(edit self, from: ServerId, message: Message, now: Duration
       and to == from
       and is_response(response, round)
   }
+
+  // Whoever says that it's busy gets all of its tries again, however late in the round that is.
+  claim if message is :busy(round) and round == @round() { @owes_every_try(from) }
 
   // A reply for the present round ends it, and a busy message for that round starts the count of
   // tries again. No other message affects its wait.

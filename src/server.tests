@@ -105,6 +105,39 @@ test "a partner isn't given up on because its busy message came late" {
   expect server.covers() == [0, 1, 2]
 }
 
+type SmallFleet = Size where 2 <= it <= 20
+
+// In each gap between alarms, any server that has been asked in this round may say that it's busy.
+test "a server is only left out once it has ignored every try since it last spoke" (
+  fleet: SmallFleet,
+  gaps: List<List<u8>>,
+) {
+  tries = each(1..=3)
+  var server = first_of(fleet, tries), asked = List<ServerId>(), ignored = List.filled(fleet, 0)
+  while server.alarm is some(now) {
+    for action in server.wake(now) {
+      if action is :send(to, :request(_)) {
+        asked.push_unique(to)
+        ignored[to] += 1
+      }
+    }
+
+    for past in server.rounds[..server.round()] {
+      expect ignored[past.other.start..past.other.end].all(count => count >= tries)
+    }
+
+    present = server.rounds.get(server.round())?.other else break
+    for pick in gaps.get(now.ms() / 100) else [] {
+      from = asked[Int(pick) % asked.size]
+      if not present.has(from) { continue }
+      _ = server.receive(from, :busy(server.round()), now + 1ms)
+      ignored[from] = 0
+    }
+  }
+
+  expect server.covers() == [0]
+}
+
 test "an early request waits for its own round" {
   var server = first_of(8, tries: 2)
   _ = server.wake(0s)
