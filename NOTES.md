@@ -29,7 +29,9 @@ SPEC.md is a short brief, so these were decided here.
 - With no `--score` or `--prize`, a sample of each is shown.
 - A server repeats a request every 100ms. After `--tries` go unanswered it asks two substitutes,
   then four others, and so on. It leaves out the other half of its group only when all of that half
-  has been silent, and doesn't go back for it. It keeps waiting for a server that says it's busy.
+  has let its tries go unanswered, and doesn't go back for it.
+- A server that says it's busy gets all of its tries again. If the search for substitutes has
+  already passed it, the search goes back to it and carries on from there.
 - A server that crashes gives no answer, even if it had finished. `--crash` with no time means from
   the start, and `--crashes` may pick a server that `--crash` names too.
 - A message takes a whole number of milliseconds, from 1 up to `--delay`.

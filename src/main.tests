@@ -132,6 +132,15 @@ test "a trace shows the search for a substitute, and doesn't change the run" wit
   })
 }
 
+test "on a slow network, a server goes back to the only survivor in the other half" with scenarios {
+  with_tool(() => {
+    faults = "--crash 17-31 --delay 90ms --tries 1 --seed 3"
+    text = run_command("--servers 32 --players 0 {faults} --trace").stdout
+    expect text.contains("server 0 in round 5 hears that server 16 is busy, and goes back to it\n")
+    expect text.contains("server 0 in round 5 merges the summary from server 16\n")
+  })
+}
+
 test "an option that's out of range is refused" with scenarios {
   (option, value) = each(
     ("--servers", "0"),

@@ -16,6 +16,7 @@ pub fn trace_line(at: Duration, id: ServerId, sighting: Sighting) -> Text {
       :merged(from) => "merges the summary from server {from}"
       :refused_overlap(from) => "refuses an overlapping summary from server {from}"
       :substituted(others) => "hears nothing, and turns to {servers(others)}"
+      :went_back(to) => "hears that server {to} is busy, and goes back to it"
       :gave_up => "has nobody left to ask, and moves on"
     }
   }

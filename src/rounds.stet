@@ -128,3 +128,13 @@ pub fn Round.contacts(self, id: ServerId, wave: Size) -> List<ServerId> {
 
   ids
 }
+
+// The wave in which server `id` asks `contact`.
+pub fn Round.wave_of(self, id: ServerId, contact: ServerId) -> Size {
+  require @own.has(id), @other.has(contact)
+  claim @is_contact(id, result, contact)
+
+  position = id - @own.start
+  turn = (contact - @other.start - position).floor_mod(@other.length())
+  (turn + 1).bit_width() - 1
+}

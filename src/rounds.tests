@@ -26,6 +26,12 @@ test "a server's rounds reach each of the others once" {
   }
 }
 
+test "each contact's wave is the one that asks it" {
+  for round in schedule(5, each(6..34)) {
+    for wave, ids in waves(round, 5) { expect ids.all(id => round.wave_of(5, id) == wave) }
+  }
+}
+
 test "both halves agree on each round" {
   fleet = each(1..34)
   for id in 0..fleet {

@@ -3,7 +3,8 @@
 //
 // In each round, a server asks its partner for the other half's summary and merges that with its
 // own, while the partner does the same. If the partner stays silent it asks substitutes, and if the
-// whole half does, it goes on without them.
+// whole half does, it goes on without them. A server that says it's busy isn't silent, even if the
+// search has already passed it.
 must only panic explicitly
 
 import ./rounds { FleetSize, Round, is_schedule }
@@ -31,6 +32,7 @@ pub type Step =
   | merged(from: ServerId)
   | refused_overlap(from: ServerId)
   | substituted(List<ServerId>)
+  | went_back(to: ServerId)
   | gave_up
 
 data Waiter { id: ServerId, round: Size }
@@ -189,15 +191,19 @@ pub fn Server.receive(edit self, from: ServerId, message: Message, now: Duration
   claim if message is :busy(round) and round == @round() { @owes_every_try(from) }
 
   // A reply for the present round ends it, and a busy message for that round starts the count of
-  // tries again. No other message affects its wait.
+  // tries again, from the sender's wave if that's an earlier one. No other message affects its
+  // wait.
   claim if message is :reply(round, _) and round == old @round() {
     @round() > round and @has_acted(now, result) and @work_left() < old @work_left()
   } else {
     @round() == old @round()
       and @alarm == old @alarm
-      and @wave == old @wave
-      and @unanswered == (if is_response(message, @round()) { 0 } else { old @unanswered })
-      and (message is :request(_) or result.is_empty())
+      and (message is :request(_) or result.all(action => action is :note(_, :went_back(_))))
+      and if is_response(message, @round()) {
+        @unanswered == 0 and @wave == min(old @wave, @rounds[@round()].wave_of(@id, from))
+      } else {
+        @unanswered == old @unanswered and @wave == old @wave
+      }
   }
 
   var actions = List<Action>()
@@ -210,6 +216,12 @@ pub fn Server.receive(edit self, from: ServerId, message: Message, now: Duration
       actions.push(:send(from, :busy(round)))
     }
     :busy(round) => if round == @round() {
+      their_wave = @rounds[round].wave_of(@id, from)
+      if their_wave < @wave {
+        @wave = their_wave
+        actions.push(:note(round, :went_back(from)))
+      }
+
       proof round_has_room(@setting, round, @wave)
       @unanswered = 0
     }

@@ -16,6 +16,7 @@ fn shown(actions: [Action]) -> Text {
     :note(_, :merged(from)) => "merged {from}"
     :note(_, :refused_overlap(from)) => "refused {from}"
     :note(_, :substituted(ids)) => "try {ids}"
+    :note(_, :went_back(to)) => "back to {to}"
     :note(_, :gave_up) => "gave up"
   })
 
@@ -99,7 +100,7 @@ test "a partner isn't given up on because its busy message came late" {
   _ = server.wake(0s)
   expect shown(server.receive(1, reply(0, [1]), 10ms)) == "merged 1, ask 2 in 1"
   expect shown(server.wake(110ms)) == "try [3], ask 3 in 1"
-  _ = server.receive(2, :busy(1), 120ms)
+  expect shown(server.receive(2, :busy(1), 120ms)) == "back to 2"
   expect shown(server.wake(210ms)) == "ask 2 in 1"
   _ = server.receive(2, reply(1, [2]), 220ms)
   expect server.covers() == [0, 1, 2]
