@@ -64,6 +64,15 @@ test "servers crash by name or at random" with scenarios {
   })
 }
 
+test "the last answer isn't that of a server which went on to crash" with scenarios {
+  with_tool(() => {
+    text = run_command("--servers 3 --players 9 --crash 1@1s --trace").stdout
+    expect text.contains(" 54ms  server 0 has its answer")
+    expect text.contains(" 103ms  server 1 has its answer")
+    expect text.contains("The last answer was ready after 54ms.")
+  })
+}
+
 test "every named crash happens, and random ones are added over a time that follows --delay" {
   named: List<Outage> = [Outage { first: 0, last: 1, at: 1s }, Outage { first: 5, last: 5, at: 0s }]
   options = Options { score: [], prize: [], crash: named, crashes: 20, delay: 1h, trace: false }
