@@ -34,6 +34,24 @@ test "an answer shows its bounds beside the truth, and what it leaves out" {
     """
 }
 
+test "the overview gives the time at which the last survivor was seen to finish" (
+  crash_times: [u8?; 5],
+  loss: network.Percent,
+  seed: Int,
+) {
+  crashes = ids(5).filter_map(id => Crash { server: id, at: 10ms * Int(try crash_times[id]) })
+  firsts = World.make_up(5, 0, 1).summaries(1)
+  var finishes = List<Duration>()
+  outcome = network.run(firsts, 2, Faults { crashes, loss }, random.new(seed), (at, id, seen) => {
+    if seen is :finished(_) and crash_times[id] is none { finishes.push(at) }
+  })
+
+  expect overview(outcome).ends_with(match finishes.max() {
+    some(last) => "\nThe last answer was ready after {last}.\n"
+    none => "\nNo server is left to answer.\n"
+  })
+}
+
 test "servers with different coverage give separate answers" {
   text = report_of(300, Faults { loss: 100 })
   for id in 0..3 {
