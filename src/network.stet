@@ -29,10 +29,15 @@ pub spec fn Faults.spares(self, id: Int) -> Bool {
 }
 
 // How a server ended up. One that crashes has no answer to give, even if it had finished.
-pub type Fate = answered(Frozen<Summary>) | crashed(at: Duration)
+pub type Fate = answered(Frozen<Summary>, at: Duration) | crashed(at: Duration)
 
 pub data Traffic { sent: Size = 0, lost: Size = 0, duplicated: Size = 0 }
-pub data Outcome { fates: List<Fate>, traffic: Traffic, last_answer_at: Duration }
+pub data Outcome { fates: List<Fate>, traffic: Traffic }
+
+// Returns none if every server crashed.
+pub fn Outcome.last_answer_at(self) -> Duration? {
+  @fates.filter_map(fate => if fate is :answered(_, at) { at } else { none }).max()
+}
 
 // What an onlooker sees happen at a server.
 pub type Sighting = crashed | step(round: Size, server.Step) | finished(covered: Size)
@@ -128,14 +133,9 @@ fn Network.deliver(
 }
 
 // The machine that a server runs on.
-data Host { node: Server, crashed_at: Duration? = none }
+data Host { node: Server, finished_at: Duration? = none, crashed_at: Duration? = none }
 
-type Simulation {
-  hosts: List<Host>,
-  network: Network,
-  last_answer_at: Duration = 0s,
-  now: ProofOnly<Duration> = proof_only(0s),
-}
+type Simulation { hosts: List<Host>, network: Network, now: ProofOnly<Duration> = proof_only(0s) }
   claim @hosts.size == @network.setting.fleet
   claim every id, host in @hosts {
     host.node.id == id and identical(host.node.setting, @network.setting)
@@ -147,7 +147,12 @@ type Simulation {
     }
   }
   claim every id, host in @hosts { host.crashed_at is none or @network.setting.crashing.has(id) }
-  claim @last_answer_at.micros() <= @network.setting.last_deadline()
+  claim every host in @hosts {
+    match host.finished_at {
+      some(at) => at.micros() <= @network.setting.last_deadline()
+      none => host.node.alarm is not none
+    }
+  }
 
 fn Simulation.new(
   take summaries: List<Summary>,
@@ -216,11 +221,10 @@ fn Simulation.step(edit self, watch: fn(Duration, ServerId, Sighting)) -> Bool {
     host.crashed_at = event.at
     watch(event.at, event.server, :crashed)
   } else if host.crashed_at is none {
-    was_waiting = host.node.alarm is not none
     proof server.finishes_in_time(host.node)
     @network.deliver(event, edit host.node, watch)
-    if was_waiting and host.node.alarm is none {
-      @last_answer_at = event.at
+    if host.finished_at is none and host.node.alarm is none {
+      host.finished_at = event.at
       watch(event.at, event.server, :finished(answer_of(host.node).covered.count()))
     }
   }
@@ -248,18 +252,18 @@ pub fn run(
   proved require every id, own in summaries { own.is_first_of(id, origin_of(summaries)) }
   claim result.fates.size == summaries.size
   claim every id, fate in result.fates {
-    if fate is :answered(answer) {
+    if fate is :answered(answer, _) {
       answer.covered.has(id) and answer.comes_from(origin_of(summaries))
     }
   }
 
   // Every server that stays up has an answer, which on a sound network covers all that stay up.
   claim every id, fate in result.fates {
-    if faults.spares(id) { fate is :answered(_) }
+    if faults.spares(id) { fate is :answered(_, _) }
   }
 
   claim every fate in result.fates {
-    if faults.is_sound() and fate is :answered(answer) {
+    if faults.is_sound() and fate is :answered(answer, _) {
       every id in 0..summaries.size {
         if faults.spares(id) { answer.covered.has(id) }
       }
@@ -268,8 +272,10 @@ pub fn run(
 
   // Whatever fails, nobody waits for longer than this.
   spec doublings = round_count((old summaries).size)
-  claim result.last_answer_at.micros()
-    <= doublings * (faults.max_delay.micros() + 100_000 + 100_000 * doublings * tries)
+  spec deadline = doublings * (faults.max_delay.micros() + 100_000 + 100_000 * doublings * tries)
+  claim every fate in result.fates {
+    if fate is :answered(_, at) { at.micros() <= deadline }
+  }
 
   var simulation = Simulation(summaries, tries, faults, rng)
   spec setting = simulation.network.setting
@@ -282,11 +288,8 @@ pub fn run(
     invariant identical(simulation.network.setting, setting)
   }
 
-  Outcome {
-    fates: simulation.hosts.map(host => host.fate()),
-    traffic: simulation.network.traffic,
-    last_answer_at: simulation.last_answer_at,
-  }
+  prove setting.last_deadline() == deadline
+  Outcome { fates: simulation.hosts.map(host => host.fate()), traffic: simulation.network.traffic }
 }
 
 // Every run ends. That's claimed here, since an onlooker that prints may block for ever.
@@ -304,9 +307,12 @@ pub fn run_unwatched(
 }
 
 fn Host.fate(self) -> Fate {
-  proved require @crashed_at is not none or @node.alarm is none
+  proved require @crashed_at is not none or (@node.alarm is none and @finished_at is not none)
+  claim never panics
+  claim if result is :answered(_, at) { @finished_at == at }
 
-  if @crashed_at is some(at) { :crashed(at) } else { :answered(answer_of(@node)) }
+  if @crashed_at is some(at) { return :crashed(at) }
+  :answered(answer_of(@node), @finished_at else panic("a server with no alarm set has finished"))
 }
 
 fn answer_of(node: Server) -> Frozen<Summary> {

@@ -18,7 +18,7 @@ fn play(fleet: Size, faults: Faults, seed: Int = 1, tries: Tries = 3) -> Outcome
 }
 
 fn coverage(outcome: Outcome) -> List<List<ServerId>?> {
-  outcome.fates.map(fate => if fate is :answered(answer) { answer.covered.list() } else { none })
+  outcome.fates.map(fate => if fate is :answered(answer, _) { answer.covered.list() } else { none })
 }
 
 fn crashes_in(fleet: Size, drawn: [(u8, Millis)]) -> List<Crash> {
@@ -118,7 +118,7 @@ test "whatever fails, each survivor has a true answer, and no overlap is ever of
 
   for id, fate in outcome.fates {
     expect (fate is :crashed(_)) == crashes.any(crash => crash.server == id)
-    if fate is :answered(answer) {
+    if fate is :answered(answer, _) {
       expect answer.covered.has(id)
       expect_truthful(answer.value)
     }
@@ -128,7 +128,8 @@ test "whatever fails, each survivor has a true answer, and no overlap is ever of
 // The report relies on this to print one answer for all of them.
 test "servers with the same coverage have the same answer" (fleet: SmallFleet, seed: Int) {
   outcome = play(fleet, Faults { loss: 30 }, seed)
-  answers = outcome.fates.filter_map(fate => if fate is :answered(answer) { answer } else { none })
+  answers =
+    outcome.fates.filter_map(fate => if fate is :answered(answer, _) { answer } else { none })
   for answer in answers {
     first = answers.first_where(other => other.covered.list() == answer.covered.list()) else answer
     for score in answer.covered.list().flat_map(id => scores_of(id)) {

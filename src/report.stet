@@ -30,15 +30,15 @@ pub fn overview(outcome: Outcome) -> Text {
   var text = "Messages: {traffic.sent.with_commas()} sent, {traffic.lost.with_commas()} lost, "
   text.add("{traffic.duplicated.with_commas()} duplicated\n")
   text.add("Crashed: {if crashed.is_empty() { "none" } else { servers(crashed) }}\n")
-  if crashed.size == outcome.fates.size { return text + "No server is left to answer.\n" }
-  text + "The last answer was ready after {outcome.last_answer_at}.\n"
+  last = outcome.last_answer_at() else return text + "No server is left to answer.\n"
+  text + "The last answer was ready after {last}.\n"
 }
 
 data Group { holders: List<ServerId>, answer: Frozen<Summary> }
 
 pub spec fn is_outcome_of(outcome: Outcome, world: World) -> Bool {
   every fate in outcome.fates {
-    if fate is :answered(answer) { world.is_origin_of(answer.value) }
+    if fate is :answered(answer, _) { world.is_origin_of(answer.value) }
   }
 }
 
@@ -54,7 +54,7 @@ fn groups(fates: [Fate]) -> List<Group> {
   for id, fate in fates {
     invariant every _, group in by_coverage { is_answer_in(fates, group.answer.value) }
 
-    :answered(answer) = fate else continue
+    :answered(answer, _) = fate else continue
     by_coverage.get_or_insert(answer.covered.key(), Group { holders: [], answer }).holders.push(id)
   }
 
@@ -63,7 +63,7 @@ fn groups(fates: [Fate]) -> List<Group> {
 
 spec fn is_answer_in(fates: [Fate], summary: Summary) -> Bool {
   any fate in fates {
-    fate is :answered(answer) and identical(answer.value, summary)
+    fate is :answered(answer, _) and identical(answer.value, summary)
   }
 }
 

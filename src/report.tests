@@ -63,14 +63,14 @@ fn answered(world: World, covered: [ServerId]) -> Fate {
   own = world.summaries(40)
   var all = own[covered[0]]
   for id in covered[1..] { all = all.merge(own[id]) else panic("the ids differ") }
-  :answered(Frozen.of(all))
+  :answered(Frozen.of(all), 0s)
 }
 
 test "each answer is printed once, and the one that covers the most servers comes first" {
   world = World.make_up(5, 50, 1)
   coverages: List<List<ServerId>> = [[0, 1], [1], [2, 3, 4], [2, 3], [2, 3, 4]]
   fates = coverages.map(covered => answered(world, covered))
-  outcome = Outcome { fates, traffic: Traffic {}, last_answer_at: 0s }
+  outcome = Outcome { fates, traffic: Traffic {} }
   expect answers(outcome, world, Questions { scores: [], prizes: [] }) == """
 
     Answer from servers 2, 4
