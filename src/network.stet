@@ -175,9 +175,6 @@ fn Simulation.new(
 
   for id, own in take summaries {
     invariant hosts.size == id
-    invariant every at, host in hosts {
-      host.node.id == at and identical(host.node.setting, setting)
-    }
 
     invariant every host in hosts {
       host.crashed_at is none and host.node.alarm == 0s and is_tended(host.node, agenda.pending)

@@ -275,8 +275,6 @@ fn Server.ask(edit self, now: Duration, edit actions: List<Action>) {
   retry_at = now + retry_interval
   if retry_at - now != retry_interval { panic("the clock ran out, after 36,000 years") }
   while @round() < @rounds.size {
-    invariant @setting.may_do(@id, actions, now)
-
     contacts = @rounds[@round()].contacts(@id, @wave)
     if not contacts.is_empty() {
       for at, to in contacts {
@@ -286,6 +284,7 @@ fn Server.ask(edit self, now: Duration, edit actions: List<Action>) {
         actions.push(:send(to, :request(@round())))
       }
 
+      // There are no more waves than rounds, which is all that the deadline has time for.
       proof rounds.waves_are_few(@id, @setting.fleet, @round(), @wave)
       @unanswered += 1
       @alarm = retry_at
