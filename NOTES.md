@@ -8,6 +8,16 @@ SPEC.md is a short brief, so these were decided here.
 - **Does a crashed server come back?** No. Its scores still count if it had passed them on.
 - **When is the network sound?** When it loses no message and each takes under 50ms, so that a
   response always beats the next retry. It may still repeat and reorder them, and servers may crash.
+- **Should a server go back for a half that it gave up on?** It doesn't, even if that half's summary
+  then arrives. With `--loss 20`, about one default run in five has an answer that leaves out a live
+  server, and with `--delay 500ms` nearly all do. A later pass could fill those in.
+- **Are the cutoffs for small prizes close enough?** Their error is a share of all the players, so by
+  default the top 1, 100 and 1,000 all get 750,000 to 999,999. Keeping the best scores exactly,
+  beside the q-digest, would settle them.
+- **How large a fleet must it simulate?** There's no limit, and thousands of servers can use up a
+  machine's memory (see README.md). The simulator could share equal summaries, or refuse the run.
+- **Should `--crashes` pick only servers that `--crash` doesn't name?** It picks from all of them,
+  so `--crash 0-31 --crashes 10` crashes 36 servers with the default seed, and not 42.
 
 ## Rules that must always hold
 1. My true rank among the covered servers is never outside the bounds that I'm shown.
@@ -33,7 +43,8 @@ SPEC.md is a short brief, so these were decided here.
 - A server that says it's busy gets all of its tries again. If the search for substitutes has
   already passed it, the search goes back to it and carries on from there.
 - A server that crashes gives no answer, even if it had finished. `--crash` with no time means from
-  the start, and `--crashes` may pick a server that `--crash` names too.
+  the start.
 - A message takes a whole number of milliseconds, from 1 up to `--delay`.
 - The answer that covers the most servers is printed first.
-- The exit code is 0 even if every server crashes, and 2 for a bad option.
+- The exit code is 0 even if every server crashes, 2 for a bad option, and 3 if the report couldn't
+  be written.

@@ -34,6 +34,9 @@ Server 2 had passed its summary on before it crashed, so its players still count
 A q-digest's error is a share of all the players, about half a percent with the default 2,000
 ranges. So it's good for percentiles, and rough for the top few places.
 
+One process holds every server's summaries, so memory grows with `--servers` times `--ranges`. With
+the default ranges, 1,000 servers take about 2 GB and 4,000 take about 12 GB.
+
 ## What's proved
 **Summaries,** for any scores, merged in any order:
 - Compressing a digest keeps its total count exactly, always ends, and leaves it within its limit.
@@ -41,10 +44,10 @@ ranges. So it's good for percentiles, and rough for the top few places.
   server that it lists exactly once, and no other.
 - A score's true rank is within the bounds that a summary gives. So are its percentile, and the
   cutoff score for any number of prize places.
-- Rank bounds are at most 80 × players ÷ the limit on ranges apart. Percentile bounds are the rank
-  bounds as a share of the players, rounded outward by less than 0.01. Each end of a cutoff range
-  is off by at most that same number of places. Where players are sparse, that can still be a wide
-  range of scores.
+- Rank bounds are at most 80 × players ÷ `--ranges` places apart, which promises nothing for 80
+  ranges or fewer. Each end of a cutoff range is off by at most that many places. Where players are
+  sparse, that can still be a wide range of scores.
+- Percentile bounds are the rank bounds as a share of the players, rounded outward by less than 0.01.
 - A prize's percentage becomes the fewest places that hold that share of the players.
 
 **Runs,** for any fleet, with any crashes and any lost, repeated or late messages:
@@ -53,10 +56,13 @@ ranges. So it's good for percentiles, and rough for the top few places.
   the bounds that it pairs them with.
 - Both halves of a group agree on each round, the search for substitutes can reach the whole of the
   other half, and no server ever has to refuse a reply for overlapping.
+- A server that says it's busy gets all of its tries again, as long as the asker is still in that
+  round.
 - Every run ends, and every server that stays up has an answer that covers itself. With R rounds,
   that's within R × (`--delay` + 100ms × (R × `--tries` + 1)) of simulated time. That limit is 22.44s
   by default, and most runs are far quicker.
 - If `--loss` is 0 and `--delay` is under 50ms, each answer covers every server that stays up.
+  Otherwise it may leave out live servers.
 - The run is started with the given `--servers`, `--players`, `--ranges`, `--tries`, `--loss`,
   `--duplicates` and `--delay`. The report sorts its answers by how many servers they cover.
 
@@ -66,8 +72,8 @@ ranges. So it's good for percentiles, and rough for the top few places.
 - They don't cover a run that panics or runs out of memory. The indexes and arithmetic in rounds,
   server, agenda and network are proved safe, apart from counters. Those elsewhere are checked at
   run time, as is the simulated clock's limit of 36,000 years.
-- That a run ends is proved without `--trace`, whose printing can block. Making up the scores isn't
-  proved to end.
+- That a run ends is proved without `--trace`, whose printing can block. Making up the scores and
+  writing the report aren't proved to end.
 
 ## What's only tested
 - Reading the options, and turning `--crash`, `--crashes` and `--seed` into faults and scores.
@@ -77,6 +83,7 @@ ranges. So it's good for percentiles, and rough for the top few places.
   for early as soon as it has it.
 - That servers with the same coverage have the same answer, and that the report prints each
   different answer once, with the servers that hold it.
+- That the time given for the last answer is when the last survivor finished.
 - The report's text: its tables, its lists of servers, and putting each number in the right place.
 - That the default run's error is about half a percent. The proved limit there is 4%.
 
