@@ -14,8 +14,9 @@ SPEC.md is a short brief, so these were decided here.
 - **Are the cutoffs for small prizes close enough?** Their error is a share of all the players, so by
   default the top 1, 100 and 1,000 all get 750,000 to 999,999. Keeping the best scores exactly,
   beside the q-digest, would settle them.
-- **How large a fleet must it simulate?** There's no limit, and thousands of servers can use up a
-  machine's memory (see README.md). The simulator could share equal summaries, or refuse the run.
+- **How large a run must it simulate?** There's no limit, so thousands of servers or billions of
+  players can use up a machine's memory (see README.md). The simulator could share equal summaries,
+  or refuse such a run.
 - **Should `--crashes` pick only servers that `--crash` doesn't name?** It picks from all of them,
   so `--crash 0-31 --crashes 10` crashes 36 servers with the default seed, and not 42.
 

@@ -47,7 +47,7 @@ the default ranges, 1,000 servers take about 2 GB and 4,000 take about 12 GB.
 - Rank bounds are at most 80 × players ÷ `--ranges` places apart, which promises nothing for 80
   ranges or fewer. Each end of a cutoff range is off by at most that many places. Where players are
   sparse, that can still be a wide range of scores.
-- Percentile bounds are the rank bounds as a share of the players, rounded outward by less than 0.01.
+- Percentile bounds are the rank bounds as a share of the players, rounded outward by under 0.01.
 - A prize's percentage becomes the fewest places that hold that share of the players.
 
 **Runs,** for any fleet, with any crashes and any lost, repeated or late messages:
@@ -56,8 +56,8 @@ the default ranges, 1,000 servers take about 2 GB and 4,000 take about 12 GB.
   the bounds that it pairs them with.
 - Both halves of a group agree on each round, the search for substitutes can reach the whole of the
   other half, and no server ever has to refuse a reply for overlapping.
-- A server that says it's busy gets all of its tries again, as long as the asker is still in that
-  round.
+- A server that's told "busy" in its present round starts its count of tries again. If its search
+  had passed the busy server, it goes back.
 - Every run ends, and every server that stays up has an answer that covers itself. With R rounds,
   that's within R × (`--delay` + 100ms × (R × `--tries` + 1)) of simulated time. That limit is 22.44s
   by default, and most runs are far quicker.
@@ -79,8 +79,8 @@ the default ranges, 1,000 servers take about 2 GB and 4,000 take about 12 GB.
 - Reading the options, and turning `--crash`, `--crashes` and `--seed` into faults and scores.
 - That the network really loses, repeats and delays messages as often as it's told to, and that a
   server that's meant to crash does.
-- Exactly when a server retries or turns to a substitute, and that it sends a summary that was asked
-  for early as soon as it has it.
+- Exactly when a server retries, that it uses all of its tries before it turns to a substitute, and
+  that it sends a summary that was asked for early as soon as it has it.
 - That servers with the same coverage have the same answer, and that the report prints each
   different answer once, with the servers that hold it.
 - That the time given for the last answer is when the last survivor finished.
