@@ -9,6 +9,13 @@ fn printed(arguments: Str) -> Text {
   result.stdout
 }
 
+// Returns the one line that a bad option gets.
+fn refusal(arguments: Str) -> Text {
+  result = run_command("{arguments} --trace")
+  expect result.exit_code == 2 and result.stdout == "" and result.stderr.lines().size == 1
+  result.stderr
+}
+
 // Reads a count from the report, such as the 26 in "26 sent".
 fn number_before(text: Str, noun: Str) -> Int {
   word = text.cut_text(" {noun}").0.cut_last(' ').1 else panic("a word comes before it")
@@ -169,5 +176,46 @@ test "an option that's out of range is refused" with scenarios {
   with_tool(() => {
     result = run_command("{option} {value}")
     expect result.exit_code == 2 and result.stdout == "" and result.stderr.contains(option)
+  })
+}
+
+test "a run that's over a limit is refused, and told what the limit is" with scenarios {
+  servers = "--servers must be 1 to 4096"
+  players = "--players must be 0 to 200000000"
+  product = "must be at most 4096000, so lower --servers or --ranges"
+  (arguments, message) = each(
+    ("--servers 4097 --players 0", servers),
+    ("--servers 100000", servers),
+    ("--servers 9223372036854775807 --crash 0-999999999999 --crashes 1", servers),
+    ("--servers 9223372036854775808", servers),
+    ("--players 200000001", players),
+    ("--players 20000000000", players),
+    ("--players 9223372036854775807", players),
+    ("--players 9999999999999999999999999999999999999999", players),
+    ("--servers 2049", product),
+    ("--servers 4096 --players 1001 --ranges 1000000 --crash 1-4095 --tries 1", product),
+    ("--servers 4096 --players 200000000 --ranges 9223372036854775807", product),
+  )
+
+  with_tool(() => { expect refusal(arguments).contains("{message} (see --help)") })
+}
+
+test "a huge --ranges is fine for a few players, even with the most servers" with scenarios {
+  with_tool(() => {
+    size = "--servers 4096 --players 1000 --ranges 9223372036854775807"
+    result = run_command("{size} --crash 1-4095 --tries 1 --score 999999")
+    expect result.exit_code == 0
+      and result.stdout.lines() == [
+        "Messages: 4,095 sent, 0 lost, 0 duplicated",
+        "Crashed: servers 1-4095",
+        "The last answer was ready after 7.8s.",
+        "",
+        "Answer from server 0",
+        "  Covers server 0: 1 player in 1 range",
+        "  Leaves out servers 1-4095",
+        "",
+        "    Score  Rank  Percentile  True rank",
+        "  999,999     1      100.00          1",
+      ]
   })
 }
