@@ -67,6 +67,11 @@ fn simulate_fleet(options: Options) -> Text {
       and chosen.max_delay == options.delay
   }
 
+  // No scores are made up for a run that's too large.
+  claim before World.make_up(fleet, players, _) {
+    fleet <= 4096 and players <= 200_000_000 and fleet * min(options.ranges, players) <= 4_096_000
+  }
+
   made_up = World.make_up(options.servers, options.players, options.seed)
   var rng = random.stream(options.seed, 1)
   faults = options.faults(edit rng)

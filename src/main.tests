@@ -16,6 +16,11 @@ fn refusal(arguments: Str) -> Text {
   result.stderr
 }
 
+// Reads the options as main does, without running them.
+fn accepted(arguments: Str) -> Options? {
+  cli.parse<Options>("rank", arguments.words().list()) catch _ { return none }
+}
+
 // Reads a count from the report, such as the 26 in "26 sent".
 fn number_before(text: Str, noun: Str) -> Int {
   word = text.cut_text(" {noun}").0.cut_last(' ').1 else panic("a word comes before it")
@@ -218,4 +223,25 @@ test "a huge --ranges is fine for a few players, even with the most servers" wit
         "  999,999     1      100.00          1",
       ]
   })
+}
+
+type Positive = Int where it >= 1
+
+test "a run is refused for its size if and only if it's over a limit" (
+  drawn_servers: Positive,
+  drawn_players: Positive,
+  drawn_ranges: Positive,
+) {
+  for servers in [drawn_servers, drawn_servers % 4096 + 1, 2048, 4096, 4097] {
+    most = max(4_096_000 / servers, 1)
+    for players in [drawn_players, 0, most, most + 1, 200_000_000, 200_000_001] {
+      for ranges in [drawn_ranges, most, most + 1, Int.max_value()] {
+        fits = servers <= 4096
+          and players <= 200_000_000
+          and i128(servers) * min(ranges, players) <= 4_096_000
+        options = accepted("--servers {servers} --players {players} --ranges {ranges}")
+        expect (options is not none) == fits
+      }
+    }
+  }
 }
