@@ -14,9 +14,8 @@ SPEC.md is a short brief, so these were decided here.
 - **Are the cutoffs for small prizes close enough?** Their error is a share of all the players, so by
   default the top 1, 100 and 1,000 all get 750,000 to 999,999. Keeping the best scores exactly,
   beside the q-digest, would settle them.
-- **How large a run must it simulate?** There's no limit, so thousands of servers or billions of
-  players can use up a machine's memory (see README.md). The simulator could share equal summaries,
-  or refuse such a run.
+- **How huge may `--ranges` be?** Up to 9,223,372,036,854,775,807, the largest number that any option
+  can hold. A longer one is a bad option, even for a few players.
 - **Should `--crashes` pick only servers that `--crash` doesn't name?** It picks from all of them,
   so `--crash 0-31 --crashes 10` crashes 36 servers with the default seed, and not 42.
 
@@ -28,6 +27,8 @@ SPEC.md is a short brief, so these were decided here.
 5. A summary never outgrows its size limit, and its bounds are never wider than that limit explains.
 6. Whatever fails, every server that stays up ends with an answer. If the network is sound, that
    answer covers every server that stayed up.
+7. A run is refused for its size if and only if it's over a limit (README.md gives them), however
+   large the numbers are, and before any scores are made up.
 
 ## Other rules
 - Scores are whole numbers from 0 to 999,999, and higher is better.

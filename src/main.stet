@@ -6,29 +6,39 @@ import ./crashes { Outage }
 import ./digest { Score, SizeLimit }
 import ./network { Delay, Faults, Percent }
 import ./report { Questions }
-import ./rounds { FleetSize }
 import ./server { Tries }
 import ./standing { Prize }
 import ./summary { origin_of }
 import ./world { World }
 
+// One process holds every server's scores and summaries, so the command limits the size of a run.
+// The other modules work for any size.
+const max_servers = 4096
+const max_players = 200_000_000
+const max_total_ranges = 4_096_000
+
+type ServerCount = Int where 1 <= it <= max_servers
+type PlayerCount = Int where 0 <= it <= max_players
+
 // Simulates game servers that merge score summaries, and prints the standings that they can tell.
 data Options {
-  servers: FleetSize = 64,    // how many servers there are, numbered from 0
-  players: Size = 2_000_000,  // how many players they have between them
-  ranges: SizeLimit = 2000,   // the most score ranges in a summary
-  score: List<Score>,         // rank this score
-  prize: List<Prize>,         // find the cutoff for the top 100, or the top 1%
-  crash: List<Outage>,        // crash these servers, as in 3, 3@50ms or 8-15@120ms
-  crashes: Size = 0,          // crash this many servers, chosen at random
-  loss: Percent = 0,          // the percentage of messages that are lost
-  duplicates: Percent = 0,    // the percentage of messages that arrive twice
-  delay: Delay = 40ms,        // the longest that a message takes
-  tries: Tries = 6,           // how many requests, 100ms apart, a silent server gets
-  seed: Int = 1,              // the same seed gives the same scores and faults
-  trace: Bool,                // print what each server does as it happens
+  servers: ServerCount = 64,         // how many servers there are, numbered from 0
+  players: PlayerCount = 2_000_000,  // how many players they have between them
+  ranges: SizeLimit = 2000,          // the most score ranges in a summary
+  score: List<Score>,                // rank this score
+  prize: List<Prize>,                // find the cutoff for the top 100, or the top 1%
+  crash: List<Outage>,               // crash these servers, as in 3, 3@50ms or 8-15@120ms
+  crashes: Size = 0,                 // crash this many servers, chosen at random
+  loss: Percent = 0,                 // the percentage of messages that are lost
+  duplicates: Percent = 0,           // the percentage of messages that arrive twice
+  delay: Delay = 40ms,               // the longest that a message takes
+  tries: Tries = 6,                  // how many requests, 100ms apart, a silent server gets
+  seed: Int = 1,                     // the same seed gives the same scores and faults
+  trace: Bool,                       // print what each server does as it happens
 }
-  where crashes <= servers, "--crashes is more than --servers",
+  where servers * min(ranges, players) <= max_total_ranges,
+    "--servers * min(--ranges, --players) must be at most 4096000, so lower --servers or --ranges",
+    crashes <= servers, "--crashes is more than --servers",
     crash.all(outage => outage.last < servers), "--crash names a server that doesn't exist"
 
 Options is cli.Cli {
@@ -83,8 +93,19 @@ fn simulate_fleet(options: Options) -> Text {
   report.overview(outcome) + report.answers(outcome, made_up, options.questions())
 }
 
+// Of a number that's too long for an Int, cli only says that it's out of range, and not what the
+// range is.
+fn with_range(take problem: cli.Error) -> cli.Error {
+  if problem.reason is not :invalid { return problem }
+  match problem.name.unquoted() {
+    "--servers" => cli.invalid("rank", "--servers must be 1 to {max_servers}")
+    "--players" => cli.invalid("rank", "--players must be 0 to {max_players}")
+    else => problem
+  }
+}
+
 fn main() -> u8 {
-  options = cli.read<Options>("rank") catch e { return cli.report(e) }
+  options = cli.read<Options>("rank") catch e { return cli.report(with_range(e)) }
   text = simulate_fleet(options)
   io.with_stdout(add => add(text)) catch e { return io.report(3, "rank: output was lost: {e}") }
   0
