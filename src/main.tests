@@ -76,6 +76,61 @@ test "servers crash by name or at random" with scenarios {
   })
 }
 
+test "random crashes come on top of a named rack" with scenarios {
+  with_tool(() => {
+    text = run_command("--players 0 --crash 0-31 --crashes 10 --trace").stdout
+    expect text.count(" crashes\n") == 42
+  })
+}
+
+test "a random crash doesn't spoil a named server's time" with scenarios {
+  with_tool(() => {
+    text = run_command("--servers 8 --players 80 --crash 3@10s --crashes 4 --trace").stdout
+    expect text.contains(" 10000ms  server 3 crashes\n") and text.count(" crashes\n") == 5
+  })
+}
+
+test "--crashes may take all that are left, and a server named twice counts once" with scenarios {
+  with_tool(() => {
+    faults = "--crash 0-2 --crash 2-3 --crashes 4 --tries 1 --loss 100 --delay 1000h"
+    result = run_command("--servers 8 --players 0 {faults}")
+    expect result.exit_code == 0
+    expect result.stdout.lines() == [
+      "Messages: 28 sent, 28 lost, 0 duplicated",
+      "Crashed: servers 0-7",
+      "No server is left to answer.",
+    ]
+  })
+}
+
+test "--crashes is refused if too few servers are left" with scenarios {
+  with_tool(() => {
+    expect refusal("--servers 4 --players 8 --crash 0-2@1s --crashes 2").contains("--crashes")
+  })
+}
+
+test "a seed's random crashes stay the same when no server is named" with scenarios {
+  with_tool(() => {
+    result = run_command("--servers 8 --players 80 --crashes 2 --score 100000 --prize 3")
+    expect result.exit_code == 0
+    expect result.stdout.lines() == [
+      "Messages: 100 sent, 0 lost, 0 duplicated",
+      "Crashed: servers 2, 6",
+      "The last answer was ready after 767ms.",
+      "",
+      "Answer from servers 0-1, 3-5, 7",
+      "  Covers servers 0-5, 7: 70 players in 70 ranges",
+      "  Leaves out server 6",
+      "",
+      "    Score  Rank      Percentile  True rank",
+      "  100,000    41  42.85 to 42.86         41",
+      "",
+      "  Prize  Places  Cutoff score  True cutoff",
+      "  top 3       3       309,407      309,407",
+    ]
+  })
+}
+
 test "the last answer isn't that of a server which went on to crash" with scenarios {
   with_tool(() => {
     text = run_command("--servers 3 --players 9 --crash 1@1s --trace").stdout
