@@ -30,6 +30,33 @@ pub fn Outage.crashes(self) -> List<Crash> {
   List.filled_by(@last - @first + 1, offset => Crash { server: @first + offset, at: @at })
 }
 
+spec fn is_named(id: Int, outages: [Outage]) -> Bool {
+  any outage in outages { outage.first <= id <= outage.last }
+}
+
+// These are the crashes that the outages give, and no others.
+spec fn are_those_of(chosen: [Crash], outages: [Outage]) -> Bool {
+  (every outage in outages {
+    every id in outage.first..=outage.last {
+      any crash in chosen { crash.server == id and crash.at == outage.at }
+    }
+  })
+    and every crash in chosen {
+      any outage in outages {
+        outage.first <= crash.server <= outage.last and crash.at == outage.at
+      }
+    }
+}
+
+// Each named server has just the times that it was given, and exactly `count` others crash too.
+pub spec fn are_as_asked(chosen: [Crash], outages: [Outage], count: Int) -> Bool {
+  named = chosen.filter(crash => is_named(crash.server, outages))
+  others = chosen.filter(crash => not is_named(crash.server, outages))
+  are_those_of(named, outages)
+    and others.size == count
+    and others.all_distinct(crash => crash.server)
+}
+
 // Picks `count` different servers, and spreads their crashes over about the time that the rounds
 // take when nothing fails, which is one longest delay for each.
 pub fn at_random(

@@ -77,6 +77,10 @@ fn simulate_fleet(options: Options) -> Text {
       and chosen.max_delay == options.delay
   }
 
+  claim before network.run(_, _, chosen, _, _) {
+    crashes.are_as_asked(chosen.crashes, options.crash, options.crashes)
+  }
+
   // No scores are made up for a run that's too large.
   claim before World.make_up(fleet, players, _) {
     fleet <= 4096 and players <= 200_000_000 and fleet * min(options.ranges, players) <= 4_096_000

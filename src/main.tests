@@ -109,6 +109,37 @@ test "--crashes is refused if too few servers are left" with scenarios {
   })
 }
 
+type Small = Int where 0 <= it < 12
+type Outages = List<(Small, Small, Small)> where it.size <= 4
+
+test "named servers crash at their earliest times, and exactly --crashes others crash" (
+  last_server: Small,
+  outages: Outages,
+  count: Small,
+  seed: Int,
+) with scenarios {
+  fleet = last_server + 1
+  var arguments = "--servers {fleet} --players 0 --seed {seed}", earliest = Map<Int, Int>()
+  for (start, more, time) in outages {
+    first = start % fleet
+    last = min(first + more % 4, last_server)
+    ms = time * time * 10
+    arguments.add(" --crash {first}-{last}@{ms}ms")
+    for id in first..=last { earliest[id] = min(earliest.get(id) else ms, ms) }
+  }
+
+  left = fleet - earliest.size
+  with_tool(() => {
+    for others in [count % (left + 1), left] {
+      text = run_command("{arguments} --crashes {others} --trace").stdout
+      expect text.count(" crashes\n") == earliest.size + others
+      for id, ms in earliest { expect text.contains(" {ms}ms  server {id} crashes\n") }
+    }
+
+    expect refusal("{arguments} --crashes {left + 1}").contains("--crashes")
+  })
+}
+
 test "a seed's random crashes stay the same when no server is named" with scenarios {
   with_tool(() => {
     result = run_command("--servers 8 --players 80 --crashes 2 --score 100000 --prize 3")
