@@ -16,8 +16,6 @@ SPEC.md is a short brief, so these were decided here.
   beside the q-digest, would settle them.
 - **How huge may `--ranges` be?** Up to 9,223,372,036,854,775,807, the largest number that any option
   can hold. A longer one is a bad option, even for a few players.
-- **Should `--crashes` pick only servers that `--crash` doesn't name?** It picks from all of them,
-  so `--crash 0-31 --crashes 10` crashes 36 servers with the default seed, and not 42.
 
 ## Rules that must always hold
 1. My true rank among the covered servers is never outside the bounds that I'm shown.
@@ -29,6 +27,8 @@ SPEC.md is a short brief, so these were decided here.
    answer covers every server that stayed up.
 7. A run is refused for its size if and only if it's over a limit (README.md gives them), however
    large the numbers are, and before any scores are made up.
+8. The servers that crash are those that I name, each at the earliest time that I gave it, and
+   exactly `--crashes` others.
 
 ## Other rules
 - Scores are whole numbers from 0 to 999,999, and higher is better.
@@ -46,7 +46,9 @@ SPEC.md is a short brief, so these were decided here.
   already passed it, the search goes back to it and carries on from there.
 - A server that crashes gives no answer, even if it had finished. `--crash` with no time means from
   the start.
+- `--crashes` can pick any server that no `--crash` names, and the run is refused if too few are
+  left. Those crashes are spread over one `--delay` for each round.
 - A message takes a whole number of milliseconds, from 1 up to `--delay`.
 - The answer that covers the most servers is printed first.
 - The exit code is 0 even if every server crashes, 2 for a bad option, and 3 if the report couldn't
-  be written.
+  be written. A bad option gets one line on standard error, and nothing on standard output.

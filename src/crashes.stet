@@ -5,6 +5,8 @@ import ./network { Crash, Delay }
 import ./rounds { FleetSize }
 import ./summary { ServerId }
 
+part proofs/crashes
+
 // Neighboring servers that crash together, written as 8-15@120ms. The last server and the time may
 // be left out, as in 8.
 pub data Outage { first: ServerId, last: ServerId, at: Duration } where first <= last and at >= 0s
@@ -27,6 +29,10 @@ pub Outage is FromText {
 }
 
 pub fn Outage.crashes(self) -> List<Crash> {
+  claim every id in @first..=@last {
+    any crash in result { crash.server == id and crash.at == @at }
+  }
+
   List.filled_by(@last - @first + 1, offset => Crash { server: @first + offset, at: @at })
 }
 
@@ -57,17 +63,46 @@ pub spec fn are_as_asked(chosen: [Crash], outages: [Outage], count: Int) -> Bool
     and others.all_distinct(crash => crash.server)
 }
 
-// Picks `count` different servers, and spreads their crashes over about the time that the rounds
-// take when nothing fails, which is one longest delay for each.
+// The servers that are in none of the outages, in rising order.
+pub fn unnamed(outages: [Outage], fleet: FleetSize) -> List<ServerId> {
+  claim every id: ServerId { result.has(id) == (id < fleet and not is_named(id, outages)) }
+  claim result.all_distinct(id => id)
+
+  var left = List<ServerId>()
+  for id in 0..fleet {
+    invariant every other: ServerId {
+      left.has(other) == (other < id and not is_named(other, outages))
+    }
+
+    invariant left.all_distinct(other => other)
+
+    if not outages.any(outage => outage.first <= id <= outage.last) { left.push(id) }
+  }
+
+  left
+}
+
+// Picks `count` different servers that are in none of the outages, and spreads their crashes over
+// about the time that the rounds take when nothing fails, which is one longest delay for each.
 pub fn at_random(
   count: Size,
+  outages: [Outage],
   fleet: FleetSize,
   max_delay: Delay,
   edit rng: random.Rng,
 ) -> List<Crash> {
-  require count <= fleet
+  require count <= unnamed(outages, fleet).size
+  claim result.size == count and result.all_distinct(crash => crash.server)
+  claim every crash in result { not is_named(crash.server, outages) }
 
   window = max_delay * rounds.schedule(0, fleet).size
-  victims = rng.sample(List.filled_by(fleet, id => id), count)
-  victims.map(id => Crash { server: id, at: Duration.from_ms(rng.between(0, window.ms())) })
+  victims = rng.sample(unnamed(outages, fleet), count)
+  var drawn = List<Crash>()
+  for done, id in victims {
+    invariant drawn.size == done and every at, crash in drawn { crash.server == victims[at] }
+
+    drawn.push(Crash { server: id, at: Duration.from_ms(rng.between(0, window.ms())) })
+  }
+
+  drawn
 }

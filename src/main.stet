@@ -2,7 +2,7 @@
 import cli
 import io
 import random
-import ./crashes { Outage }
+import ./crashes { Outage, unnamed }
 import ./digest { Score, SizeLimit }
 import ./network { Delay, Faults, Percent }
 import ./report { Questions }
@@ -28,7 +28,7 @@ data Options {
   score: List<Score>,                // rank this score
   prize: List<Prize>,                // find the cutoff for the top 100, or the top 1%
   crash: List<Outage>,               // crash these servers, as in 3, 3@50ms or 8-15@120ms
-  crashes: Size = 0,                 // crash this many servers, chosen at random
+  crashes: Size = 0,                 // crash this many at random, on top of the named ones
   loss: Percent = 0,                 // the percentage of messages that are lost
   duplicates: Percent = 0,           // the percentage of messages that arrive twice
   delay: Delay = 40ms,               // the longest that a message takes
@@ -39,7 +39,9 @@ data Options {
   where servers * min(ranges, players) <= max_total_ranges,
     "--servers * min(--ranges, --players) must be at most 4096000, so lower --servers or --ranges",
     crashes <= servers, "--crashes is more than --servers",
-    crash.all(outage => outage.last < servers), "--crash names a server that doesn't exist"
+    crash.all(outage => outage.last < servers), "--crash names a server that doesn't exist",
+    crashes <= unnamed(crash, servers).size,
+    "--crashes is more than the servers that no --crash names"
 
 Options is cli.Cli {
   prize as "--prize TOP",
@@ -60,8 +62,11 @@ fn Options.questions(self) -> Questions {
 }
 
 fn Options.faults(self, edit rng: random.Rng) -> Faults {
+  claim crashes.are_as_asked(result.crashes, @crash, @crashes)
+
   named = @crash.flat_map(outage => outage.crashes())
-  drawn = crashes.at_random(@crashes, @servers, @delay, edit rng)
+  drawn = crashes.at_random(@crashes, @crash, @servers, @delay, edit rng)
+  proof crashes.stay_apart(@crash, named, drawn)
   Faults { crashes: named + drawn, loss: @loss, duplicates: @duplicates, max_delay: @delay }
 }
 
