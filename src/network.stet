@@ -28,6 +28,10 @@ pub spec fn Faults.spares(self, id: Int) -> Bool {
   every crash in @crashes { crash.server != id }
 }
 
+pub spec fn Faults.has_crash(self, id: Int, at: Duration) -> Bool {
+  any crash in @crashes { crash.server == id and crash.at == at }
+}
+
 // How a server ended up. One that crashes has no answer to give, even if it had finished.
 pub type Fate = answered(Frozen<Summary>, at: Duration) | crashed(at: Duration)
 
@@ -51,7 +55,12 @@ type Network {
 }
   claim every event in @agenda.pending { may_happen(@setting, event) }
   claim @setting.max_delay == @faults.max_delay and @setting.is_sound == @faults.is_sound()
-  claim every method { identical(@setting, old @setting) }
+  claim every event in @agenda.pending {
+    if event.input is :crash { @faults.has_crash(event.server, event.at) }
+  }
+  claim every method {
+    identical(@setting, old @setting) and identical(@faults, old @faults)
+  }
 
 fn Network.happens(edit self, chance: Percent) -> Bool { @rng.below(100) < chance }
 
@@ -147,6 +156,12 @@ type Simulation { hosts: List<Host>, network: Network, now: ProofOnly<Duration> 
     }
   }
   claim every id, host in @hosts { host.crashed_at is none or @network.setting.crashing.has(id) }
+  claim every id, host in @hosts {
+    if host.crashed_at is some(at) { at <= @now and @network.faults.has_crash(id, at) }
+  }
+  claim every crash in @network.faults.crashes {
+    is_down_by(crash, @hosts) or is_scheduled(crash, @network.agenda.pending)
+  }
   claim every host in @hosts {
     match host.finished_at {
       some(at) => at.micros() <= @network.setting.last_deadline()
@@ -163,18 +178,22 @@ fn Simulation.new(
   proved require every id, own in summaries { own.is_first_of(id, origin_of(summaries)) }
   proved require every crash in faults.crashes { crash.server < summaries.size }
   claim identical(result.network.setting, setting_of(summaries, tries, faults))
+  claim identical(result.network.faults, faults)
 
   fleet = summaries.size
   setting: ProofOnly<Setting> = proof_only(setting_of(summaries, tries, faults))
   var agenda = Agenda(), hosts = List<Host>()
 
   // Crashes are scheduled first, so a server does nothing at the instant of its crash.
-  for crash in faults.crashes {
+  for at, crash in faults.crashes {
+    invariant every done in 0..at { is_scheduled(faults.crashes[done], agenda.pending) }
+
     agenda.add(Event { at: crash.at, server: crash.server, input: :crash })
   }
 
   for id, own in take summaries {
     invariant hosts.size == id
+    invariant every crash in faults.crashes { is_scheduled(crash, agenda.pending) }
 
     invariant every host in hosts {
       host.crashed_at is none and host.node.alarm == 0s and is_tended(host.node, agenda.pending)
@@ -195,6 +214,7 @@ fn Simulation.new(
 // Makes the next event happen. Returns false if there's none left.
 fn Simulation.step(edit self, watch: fn(Duration, ServerId, Sighting)) -> Bool {
   claim identical(@network.setting, old @network.setting)
+  claim identical(@network.faults, old @network.faults)
   claim result or @network.agenda.pending.is_empty()
 
   // Each event brings a server nearer to its last deadline, or else leaves less in the network.
@@ -234,6 +254,14 @@ fn Simulation.step(edit self, watch: fn(Duration, ServerId, Sighting)) -> Bool {
     others_stay_tended(each.node, rest, event, @network.agenda.pending)
   }
 
+  prove every crash in @network.faults.crashes {
+    if is_scheduled(crash, all) and not is_crash(event, crash) {
+      is_scheduled(crash, @network.agenda.pending)
+    }
+  } by {
+    others_stay_scheduled(crash, all, rest, event, @network.agenda.pending)
+  }
+
   true
 }
 
@@ -252,6 +280,15 @@ pub fn run(
     if fate is :answered(answer, _) {
       answer.covered.has(id) and answer.comes_from(origin_of(summaries))
     }
+  }
+
+  // Each server that's meant to crash does, at the earliest of its times, and no other server does.
+  claim every crash in faults.crashes {
+    result.fates[crash.server] is :crashed(at) and at <= crash.at
+  }
+
+  claim every id, fate in result.fates {
+    if fate is :crashed(at) { faults.has_crash(id, at) }
   }
 
   // Every server that stays up has an answer, which on a sound network covers all that stay up.
@@ -283,6 +320,7 @@ pub fn run(
   while simulation.step(watch) {
     decreases (work_left(simulation.hosts), simulation.network.load())
     invariant identical(simulation.network.setting, setting)
+    invariant identical(simulation.network.faults, faults)
   }
 
   prove setting.last_deadline() == deadline

@@ -132,6 +132,30 @@ proof fn others_stay_tended(node: Server, rest: [Event], taken: Event, after: [E
   claim is_tended(node, after)
 }
 
+spec fn is_crash(event: Event, crash: Crash) -> Bool {
+  event.server == crash.server and event.at == crash.at and event.input is :crash
+}
+
+spec fn is_scheduled(crash: Crash, events: [Event]) -> Bool {
+  any event in events { is_crash(event, crash) }
+}
+
+// This crash has happened, or an earlier one of the same server has.
+spec fn is_down_by(crash: Crash, hosts: [Host]) -> Bool {
+  crash.server < hosts.size and hosts[crash.server].crashed_at is some(at) and at <= crash.at
+}
+
+proof fn others_stay_scheduled(
+  crash: Crash,
+  before: [Event],
+  rest: [Event],
+  taken: Event,
+  after: [Event],
+) {
+  require is_permutation(rest + [taken], before), only_adds(rest, after, taken.at)
+  claim if is_scheduled(crash, before) and not is_crash(taken, crash) { is_scheduled(crash, after) }
+}
+
 // A request weighs more than the two copies of a response that it can lead to.
 spec fn weight(message: Message) -> Int {
   if message is :request(_) { 3 } else { 1 }
