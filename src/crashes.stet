@@ -70,12 +70,6 @@ pub fn unnamed(outages: [Outage], fleet: FleetSize) -> List<ServerId> {
 
   var left = List<ServerId>()
   for id in 0..fleet {
-    invariant every other: ServerId {
-      left.has(other) == (other < id and not is_named(other, outages))
-    }
-
-    invariant left.all_distinct(other => other)
-
     if not outages.any(outage => outage.first <= id <= outage.last) { left.push(id) }
   }
 

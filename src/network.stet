@@ -101,7 +101,6 @@ fn Network.carry_out(
   for at, action in actions {
     invariant @load() <= old @load() + actions[..at].sum(done => action_weight(done))
     invariant if @setting.is_sound { are_on_their_way(@agenda.pending, id, actions[..at], now) }
-    invariant only_adds(old @agenda.pending, @agenda.pending, now)
 
     match action {
       :send(to, message) => @send(id, to, message, now)
@@ -185,15 +184,12 @@ fn Simulation.new(
   var agenda = Agenda(), hosts = List<Host>()
 
   // Crashes are scheduled first, so a server does nothing at the instant of its crash.
-  for at, crash in faults.crashes {
-    invariant every done in 0..at { is_scheduled(faults.crashes[done], agenda.pending) }
-
+  for crash in faults.crashes {
     agenda.add(Event { at: crash.at, server: crash.server, input: :crash })
   }
 
   for id, own in take summaries {
     invariant hosts.size == id
-    invariant every crash in faults.crashes { is_scheduled(crash, agenda.pending) }
 
     invariant every host in hosts {
       host.crashed_at is none and host.node.alarm == 0s and is_tended(host.node, agenda.pending)
@@ -319,8 +315,6 @@ pub fn run(
 
   while simulation.step(watch) {
     decreases (work_left(simulation.hosts), simulation.network.load())
-    invariant identical(simulation.network.setting, setting)
-    invariant identical(simulation.network.faults, faults)
   }
 
   prove setting.last_deadline() == deadline

@@ -7,9 +7,4 @@ pub proof fn stay_apart(outages: [Outage], named: [Crash], drawn: [Crash]) {
   claim are_as_asked(named + drawn, outages, drawn.size)
 
   filter_join(named, drawn, crash => is_named(crash.server, outages))
-  filter_all(named, crash => is_named(crash.server, outages))
-  filter_none(drawn, crash => is_named(crash.server, outages))
-  filter_join(named, drawn, crash => not is_named(crash.server, outages))
-  filter_none(named, crash => not is_named(crash.server, outages))
-  filter_all(drawn, crash => not is_named(crash.server, outages))
 }
