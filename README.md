@@ -34,8 +34,26 @@ Server 2 had passed its summary on before it crashed, so its players still count
 A q-digest's error is a share of all the players, about half a percent with the default 2,000
 ranges. So it's good for percentiles, and rough for the top few places.
 
-One process holds every server's summaries, so memory grows with `--servers` times `--ranges`. With
-the default ranges, 1,000 servers take about 2 GB and 4,000 take about 12 GB.
+## Limits
+One process holds every server's scores and summaries, so the command refuses a run unless:
+- `--servers` is at most 4,096.
+- `--players` is at most 200,000,000.
+- `--servers` times the smaller of `--ranges` and `--players` is at most 4,096,000. So the default
+  ranges allow 2,048 servers.
+
+An allowed run may still be too large for your machine. These were measured on 4 cores, with no
+faults. Faults that split the fleet into many different answers can make a run much slower.
+
+| `--servers` | `--players` | `--ranges` | Peak memory | Time |
+|-:|-:|-:|-:|-:|
+| 64 | 2,000,000 | 2,000 | 0.1 GB | 0.7 s |
+| 2,048 | 2,000,000 | 2,000 | 6.2 GB | 26 s |
+| 4,096 | 2,000,000 | 1,000 | 6.9 GB | 29 s |
+| 4,096 | 1,000 | 2⁶³ − 1 | 5.0 GB | 7 s |
+| 1 | 200,000,000 | 4,096,000 | 3.2 GB | 33 s |
+| 64 | 200,000,000 | 2,000 | 1.9 GB | 14 s |
+| 64 | 200,000,000 | 64,000 | 3.8 GB | 26 s |
+| 4,096 | 200,000,000 | 1,000 | 5.2 GB | 51 s |
 
 ## What's proved
 **Summaries,** for any scores, merged in any order:
@@ -86,6 +104,8 @@ the default ranges, 1,000 servers take about 2 GB and 4,000 take about 12 GB.
 - That the time given for the last answer is when the last survivor finished.
 - The report's text: its tables, its lists of servers, and putting each number in the right place.
 - That the default run's error is about half a percent. The proved limit there is 4%.
+- That runs at the limits finish. `PROGRAM=tmp/main slow/limits.sh` takes about two minutes, so it's
+  run by hand.
 
 ## The code
 | In src/ | What it holds |

@@ -1,0 +1,16 @@
+#!/bin/sh
+# Runs the built program at each of its limits. That takes a few minutes and about 7 GB, so run it
+# by hand: PROGRAM=tmp/main slow/limits.sh
+set -eu
+
+# Checks that $1 servers, with $2 players and $3 ranges, all get an answer that covers everyone.
+check_run() {
+  report=$("$PROGRAM" --servers "$1" --players "$(echo "$2" | tr -d ,)" --ranges "$3")
+  echo "$report" | grep -x "Answer from servers 0-$(($1 - 1))"
+  echo "$report" | grep "Covers servers 0-$(($1 - 1)): $2 players"
+}
+
+check_run 64 200,000,000 64000
+check_run 2048 2,000,000 2000
+check_run 4096 1,000 9223372036854775807
+check_run 4096 200,000,000 1000
