@@ -8,12 +8,9 @@ SPEC.md is a short brief, so these were decided here.
 - **Does a crashed server come back?** No. Its scores still count if it had passed them on.
 - **When is the network sound?** When it loses no message and each takes under 50ms, so that a
   response always beats the next retry. It may still repeat and reorder them, and servers may crash.
-- **Should a server go back for a half that it gave up on?** It doesn't, even if that half's summary
-  then arrives. With `--loss 20`, about one default run in five has an answer that leaves out a live
-  server, and with `--delay 500ms` nearly all do. A later pass could fill those in.
-- **Are the cutoffs for small prizes close enough?** Their error is a share of all the players, so by
-  default the top 1, 100 and 1,000 all get 750,000 to 999,999. Keeping the best scores exactly,
-  beside the q-digest, would settle them.
+- **How should the cutoffs for small prizes be made closer?** The owner has left that to a ticket of
+  its own. Their error is a share of all the players, so by default the top 1, 100 and 1,000 all get
+  750,000 to 999,999.
 - **How huge may `--ranges` be?** Up to 9,223,372,036,854,775,807, the largest number that any option
   can hold. A longer one is a bad option, even for a few players.
 
@@ -41,7 +38,7 @@ SPEC.md is a short brief, so these were decided here.
 - With no `--score` or `--prize`, a sample of each is shown.
 - A server repeats a request every 100ms. After `--tries` go unanswered it asks two substitutes,
   then four others, and so on. It leaves out the other half of its group only when all of that half
-  has let its tries go unanswered, and doesn't go back for it.
+  has let its tries go unanswered, and doesn't go back for it, even if its summary then arrives.
 - A server that says it's busy gets all of its tries again. If the search for substitutes has
   already passed it, the search goes back to it and carries on from there.
 - A server that crashes gives no answer, even if it had finished. `--crash` with no time means from

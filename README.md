@@ -27,12 +27,18 @@ answer's bounds and the servers that it covers, with the truth beside it for com
 Server 2 had passed its summary on before it crashed, so its players still count. Also try:
 
     tmp/main --crashes 6 --loss 10 --duplicates 5   # random faults, which may split the answers
+    tmp/main --crash 0-31 --crashes 10              # lose a rack, and ten more servers
     tmp/main --servers 8 --crash 4-6 --trace        # watch the search for substitutes
     tmp/main --ranges 20000 --prize 100             # larger summaries give tighter bounds
     tmp/main --help
 
 A q-digest's error is a share of all the players, about half a percent with the default 2,000
 ranges. So it's good for percentiles, and rough for the top few places.
+
+If an answer leaves out a server that didn't crash, raise `--tries`. Lost or slow messages can make a
+live server look silent, and a server doesn't go back for a half that it gave up on. Over seeds 0 to
+99, `--loss 20 --tries 12` and `--delay 500ms --tries 11` never left out a live server. The price is
+a longer wait for a crashed server, as each try takes 100ms.
 
 ## Limits
 One process holds every server's scores and summaries, so the command refuses a run unless:
@@ -81,6 +87,10 @@ faults. Faults that split the fleet into many different answers can make a run m
   by default, and most runs are far quicker.
 - If `--loss` is 0 and `--delay` is under 50ms, each answer covers every server that stays up.
   Otherwise it may leave out live servers.
+- Each server that `--crash` names crashes at the earliest time that it was given, and exactly
+  `--crashes` others crash.
+- No scores are made up for a run that's over a limit, as the limits are checked whenever the options
+  are read. They belong to the command: the rules for summaries and the network hold for any size.
 - The run is started with the given `--servers`, `--players`, `--ranges`, `--tries`, `--loss`,
   `--duplicates` and `--delay`. The report sorts its answers by how many servers they cover.
 
@@ -94,9 +104,11 @@ faults. Faults that split the fleet into many different answers can make a run m
   writing the report aren't proved to end.
 
 ## What's only tested
-- Reading the options, and turning `--crash`, `--crashes` and `--seed` into faults and scores.
-- That the network really loses, repeats and delays messages as often as it's told to, and that a
-  server that's meant to crash does.
+- Reading the options. That includes accepting every run that's within the limits and has enough
+  servers left for `--crashes`, and each refusal's message and exit code.
+- That `--seed` chooses the faults and scores, that `--crashes` can pick any server that isn't named,
+  and the times of those crashes.
+- That the network really loses, repeats and delays messages as often as it's told to.
 - Exactly when a server retries, that it uses all of its tries before it turns to a substitute, and
   that it sends a summary that was asked for early as soon as it has it.
 - That servers with the same coverage have the same answer, and that the report prints each
