@@ -8,11 +8,8 @@ SPEC.md is a short brief, so these were decided here.
 - **Does a crashed server come back?** No. Its scores still count if it had passed them on.
 - **When is the network sound?** When it loses no message and each takes under 50ms, so that a
   response always beats the next retry. It may still repeat and reorder them, and servers may crash.
-- **How should the cutoffs for small prizes be made closer?** The owner has left that to a ticket of
-  its own. Their error is a share of all the players, so by default the top 1, 100 and 1,000 all get
-  750,000 to 999,999.
-- **How huge may `--ranges` be?** Up to 9,223,372,036,854,775,807, the largest number that any option
-  can hold. A longer one is a bad option, even for a few players.
+- **When is a number too long for 64 bits?** Above 9,223,372,036,854,775,807, as the options are
+  signed. Such a `--ranges`, `--leaders` or `--board` is a bad option, even for a few players.
 
 ## Rules that must always hold
 1. My true rank among the covered servers is never outside the bounds that I'm shown.
@@ -26,16 +23,23 @@ SPEC.md is a short brief, so these were decided here.
    large the numbers are, and before any scores are made up.
 8. The servers that crash are those that I name, each at the earliest time that I gave it, and
    exactly `--crashes` others.
+9. An answer's leaders are exactly the best `--leaders` players of the servers that it covers, and
+   its count of the others who tie with the last is exact, whatever the faults and the order of
+   merging. A summary never holds more leaders than that, even in a tie.
+10. Every known player (a leader, or one who ties with the last) gets an exact rank, and every prize
+    that ends among them gets an exact cutoff.
+11. Leaders never widen a bound, or put the truth outside it.
 
 ## Other rules
 - Scores are whole numbers from 0 to 999,999, and higher is better.
-- A summary's size is the number of its ranges that hold any players.
+- A summary's size is the number of its ranges that hold any players. Leaders don't count toward it.
 - A percentile is the share of the covered players who don't beat the score. Its bounds are rounded
   outward.
 - A prize's cutoff is the score in its last place, and everyone who ties with that wins. A
   percentage is of the covered players, rounded up to whole places. A prize with more places than
   there are players has no cutoff.
-- With no `--score` or `--prize`, a sample of each is shown.
+- With no `--score`, no `--prize` and no `--board` above 0, sample scores and prizes are shown.
+- The board writes a server's number without commas, as the lists of servers do.
 - A server repeats a request every 100ms. After `--tries` go unanswered it asks two substitutes,
   then four others, and so on. It leaves out the other half of its group only when all of that half
   has let its tries go unanswered, and doesn't go back for it, even if its summary then arrives.
