@@ -4,6 +4,7 @@ import io
 import random
 import ./crashes { Outage, unnamed }
 import ./digest { Score, SizeLimit }
+import ./leaders { LeaderCount }
 import ./network { Delay, Faults, Percent }
 import ./report { Questions }
 import ./server { Tries }
@@ -15,7 +16,7 @@ import ./world { World }
 // The other modules work for any size.
 const max_servers = 4096
 const max_players = 200_000_000
-const max_total_ranges = 4_096_000
+const max_ranges_and_leaders = 4_096_000
 
 type ServerCount = Int where 1 <= it <= max_servers
 type PlayerCount = Int where 0 <= it <= max_players
@@ -25,6 +26,7 @@ data Options {
   servers: ServerCount = 64,         // how many servers there are, numbered from 0
   players: PlayerCount = 2_000_000,  // how many players they have between them
   ranges: SizeLimit = 2000,          // the most score ranges in a summary
+  leaders: LeaderCount = 0,          // give exact places to this many of the best players
   score: List<Score>,                // rank this score
   prize: List<Prize>,                // find the cutoff for the top 100, or the top 1%
   crash: List<Outage>,               // crash these servers, as in 3, 3@50ms or 8-15@120ms
@@ -36,8 +38,8 @@ data Options {
   seed: Int = 1,                     // the same seed gives the same scores and faults
   trace: Bool,                       // print what each server does as it happens
 }
-  where servers * min(ranges, players) <= max_total_ranges,
-    "--servers * min(--ranges, --players) must be at most 4096000, so lower --servers or --ranges",
+  where servers * (min(ranges, players) + min(leaders, players)) <= max_ranges_and_leaders,
+    "--servers * (min(--ranges, --players) + min(--leaders, --players)) must be at most 4096000, so lower --servers, --ranges or --leaders",
     crashes <= servers, "--crashes is more than --servers",
     crash.all(outage => outage.last < servers), "--crash names a server that doesn't exist",
     crashes <= unnamed(crash, servers).size,
@@ -88,13 +90,15 @@ fn simulate_fleet(options: Options) -> Text {
 
   // No scores are made up for a run that's too large.
   claim before World.make_up(fleet, players, _) {
-    fleet <= 4096 and players <= 200_000_000 and fleet * min(options.ranges, players) <= 4_096_000
+    fleet <= 4096
+      and players <= 200_000_000
+      and fleet * (min(options.ranges, players) + min(options.leaders, players)) <= 4_096_000
   }
 
   made_up = World.make_up(options.servers, options.players, options.seed)
   var rng = random.stream(options.seed, 1)
   faults = options.faults(edit rng)
-  summaries = made_up.summaries(options.ranges)
+  summaries = made_up.summaries(options.ranges, options.leaders)
   outcome = network.run(summaries, options.tries, faults, rng, (at, id, sighting) => {
     if options.trace { Console.print(report.trace_line(at, id, sighting)) }
   })

@@ -248,11 +248,30 @@ test "on a slow network, a server goes back to the only survivor in the other ha
   })
 }
 
+test "leaders are counted in the Covers line, and change nothing else about a run" with scenarios {
+  (leaders, ending) = each(
+    ("0", ""),
+    ("1", ", with 1 leader"),
+    ("30", ", with 30 leaders"),
+    ("9223372036854775807", ", with 75 leaders"),
+  )
+
+  with_tool(() => {
+    run = "--ranges 20 --crash 2 --loss 10 --duplicates 30 --prize 500 --trace"
+    without = printed(run)
+    expect without.count(" ranges\n") == 1
+    expect printed("{run} --leaders {leaders}") == without.replace(" ranges\n", " ranges{ending}\n")
+  })
+}
+
 test "an option that's out of range is refused" with scenarios {
   (option, value) = each(
     ("--servers", "0"),
     ("--players", "-1"),
     ("--ranges", "0"),
+    ("--ranges", "9223372036854775808"),
+    ("--leaders", "-1"),
+    ("--leaders", "9223372036854775808"),
     ("--score", "1000000"),
     ("--prize", "101%"),
     ("--crash", "64"),
@@ -273,7 +292,7 @@ test "an option that's out of range is refused" with scenarios {
 test "a run that's over a limit is refused, and told what the limit is" with scenarios {
   servers = "--servers must be 1 to 4096"
   players = "--players must be 0 to 200000000"
-  product = "must be at most 4096000, so lower --servers or --ranges"
+  product = "must be at most 4096000, so lower --servers, --ranges or --leaders"
   (arguments, message) = each(
     ("--servers 4097 --players 0", servers),
     ("--servers 100000", servers),
@@ -286,6 +305,8 @@ test "a run that's over a limit is refused, and told what the limit is" with sce
     ("--servers 2049", product),
     ("--servers 4096 --players 1001 --ranges 1000000 --crash 1-4095 --tries 1", product),
     ("--servers 4096 --players 200000000 --ranges 9223372036854775807", product),
+    ("--servers 2048 --leaders 1", product),
+    ("--ranges 9223372036854775807 --leaders 9223372036854775807", product),
   )
 
   with_tool(() => { expect refusal(arguments).contains("{message} (see --help)") })
@@ -317,16 +338,20 @@ test "a run is refused for its size if and only if it's over a limit" (
   drawn_servers: Positive,
   drawn_players: Positive,
   drawn_ranges: Positive,
+  drawn_leaders: Positive,
 ) {
   for servers in [drawn_servers, drawn_servers % 4096 + 1, 2048, 4096, 4097] {
     most = max(4_096_000 / servers, 1)
     for players in [drawn_players, 0, most, most + 1, 200_000_000, 200_000_001] {
       for ranges in [drawn_ranges, most, most + 1, Int.max_value()] {
-        fits = servers <= 4096
-          and players <= 200_000_000
-          and i128(servers) * min(ranges, players) <= 4_096_000
-        options = accepted("--servers {servers} --players {players} --ranges {ranges}")
-        expect (options is not none) == fits
+        size = "--servers {servers} --players {players} --ranges {ranges}"
+        room = max(most - min(ranges, players), 0)
+        for leaders in [drawn_leaders, 0, room, room + 1, Int.max_value()] {
+          fits = servers <= 4096
+            and players <= 200_000_000
+            and i128(servers) * (min(ranges, players) + min(leaders, players)) <= 4_096_000
+          expect (accepted("{size} --leaders {leaders}") is not none) == fits
+        }
       }
     }
   }

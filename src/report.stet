@@ -85,7 +85,9 @@ fn coverage(answer: Summary, fleet: Size) -> Text {
   players = answer.digest.players.with_noun("player", "players")
   ranges = answer.digest.range_count().with_noun("range", "ranges")
   missing = answer.covered.complement(fleet).list()
-  text = "  Covers {servers(answer.covered.list())}: {players} in {ranges}\n"
+  held = answer.leaders.best.size.with_noun("leader", "leaders")
+  with_leaders = if answer.leaders.limit > 0 { ", with {held}" } else { "" }
+  text = "  Covers {servers(answer.covered.list())}: {players} in {ranges}{with_leaders}\n"
   if missing.is_empty() { text } else { text + "  Leaves out {servers(missing)}\n" }
 }
 

@@ -1,6 +1,7 @@
-// What servers swap: a compressed digest, and the servers whose scores it covers.
+// What servers swap: a compressed digest, its best players, and the servers whose scores it covers.
 import bitset { BitSet }
 import ./digest { Digest, Score, SizeLimit }
+import ./leaders { LeaderCount, Leaders }
 
 pub type ServerId = Size
 
@@ -10,6 +11,7 @@ pub spec data Source { server: ServerId, scores: List<Score> }
 // Only this module can make one, so these claims hold for whatever a server keeps or sends.
 pub type Summary {
   pub readonly digest: Digest,
+  pub readonly leaders: Leaders,
   pub readonly covered: BitSet,
   pub readonly sources: ProofOnly<List<Source>>,
 }
@@ -41,7 +43,12 @@ pub spec fn Summary.is_first_of(self, server: ServerId, origin: Origin) -> Bool 
   @comes_from(origin) and every id: ServerId { @covered.has(id) == (id == server) }
 }
 
-pub fn Summary.of(server: ServerId, scores: [Score], limit: SizeLimit) -> Summary {
+pub fn Summary.of(
+  server: ServerId,
+  scores: [Score],
+  limit: SizeLimit,
+  leader_limit: LeaderCount = 0,
+) -> Summary {
   claim result.sources == [Source { server, scores }]
   claim result.digest.limit == limit
   claim result.digest.scores == scores
@@ -50,7 +57,8 @@ pub fn Summary.of(server: ServerId, scores: [Score], limit: SizeLimit) -> Summar
   var own = Digest.of(scores, limit), covered = BitSet.new()
   own.compress()
   covered.add(server)
-  Summary { digest: own, covered, sources: proof_only([Source { server, scores }]) }
+  leaders = Leaders.of(server, scores, leader_limit)
+  Summary { digest: own, leaders, covered, sources: proof_only([Source { server, scores }]) }
 }
 
 pub spec fn Summary.is_merge_of(self, a: Summary, b: Summary) -> Bool {
@@ -69,5 +77,6 @@ pub fn Summary.merge(self, other: Summary) -> Summary? {
   var both = @digest.plus(other.digest), covered = @covered
   both.compress()
   covered.add_all(other.covered)
-  Summary { digest: both, covered, sources: proof_only(@sources + other.sources) }
+  leaders = @leaders.plus(other.leaders)
+  Summary { digest: both, leaders, covered, sources: proof_only(@sources + other.sources) }
 }

@@ -3,6 +3,7 @@
 import parallel
 import random
 import ./digest { Score, SizeLimit, count_above, max_score }
+import ./leaders { LeaderCount }
 import ./rounds { FleetSize }
 import ./summary { Origin, ServerId, Summary, origin_of }
 
@@ -50,12 +51,12 @@ fn draw_score(median: F64, edit rng: random.Rng) -> Score {
 }
 
 // What each server starts with.
-pub fn World.summaries(self, limit: SizeLimit) -> List<Summary> {
+pub fn World.summaries(self, limit: SizeLimit, leader_limit: LeaderCount = 0) -> List<Summary> {
   spec origin = Origin { scores: @scores, limit }
   claim result.size == @scores.size and origin_of(result) == origin
   claim every id, own in result { own.is_first_of(id, origin) }
 
-  parallel.filled_by(@scores.size, id => Summary.of(id, @scores[id], limit))
+  parallel.filled_by(@scores.size, id => Summary.of(id, @scores[id], limit, leader_limit))
 }
 
 pub fn World.true_rank(self, among: [ServerId], score: Score) -> Int {
