@@ -49,6 +49,22 @@ pub fn Leaders.plus(self, other: Leaders) -> Leaders {
 // Returns none if there are no leaders.
 pub fn Leaders.last_score(self) -> Score? { @best.last()?.score }
 
+// The known players are the leaders, and those who tie with the last of them.
+pub fn Leaders.known(self) -> Size { @best.size + @ties }
+
+// Returns none for a score that a player who isn't known might beat.
+pub fn Leaders.rank(self, score: Score) -> Int? {
+  if score < (try @last_score()) { return none }
+  1 + @best.partition_point(leader => leader.score > score)
+}
+
+// The score of the player in this place, counting from 1. Returns none unless that's a known
+// player.
+pub fn Leaders.score_in(self, place: Int) -> Score? {
+  if place < 1 or place > @known() { return none }
+  @best[min(place, @best.size) - 1].score
+}
+
 // Counts the players who have this score and aren't leaders. It mustn't be below the last leader's,
 // unless everyone is a leader.
 fn Leaders.ties_at(self, score: Score) -> Size {

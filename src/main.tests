@@ -264,6 +264,32 @@ test "leaders are counted in the Covers line, and change nothing else about a ru
   })
 }
 
+test "a player who ties with the last leader gets an exact place too" with scenarios {
+  with_tool(() => {
+    questions = "--score 972144 --score 972143 --prize 2 --prize 3 --prize 4"
+    result = run_command("--servers 8 --players 400000 --seed 299 {questions} --leaders 2")
+    expect result.exit_code == 0
+    expect result.stdout == """
+      Messages: 50 sent, 0 lost, 0 duplicated
+      Crashed: none
+      The last answer was ready after 199ms.
+
+      Answer from servers 0-7
+        Covers servers 0-7: 400,000 players in 1,799 ranges, with 2 leaders
+
+          Score      Rank       Percentile  True rank
+        972,144         2  99.99 to 100.00          2
+        972,143  4 to 510  99.87 to 100.00          4
+
+        Prize  Places        Cutoff score  True cutoff
+        top 2       2             972,144      972,144
+        top 3       3             972,144      972,144
+        top 4       4  750,000 to 972,143      961,447
+
+      """
+  })
+}
+
 test "an option that's out of range is refused" with scenarios {
   (option, value) = each(
     ("--servers", "0"),

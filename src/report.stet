@@ -97,19 +97,16 @@ type Estimate { bounds: Bounds, truth: Int }
 
 fn estimate_rank(answer: Summary, world: World, score: Score) -> Estimate {
   proved require world.is_origin_of(answer)
-  claim result.bounds == answer.digest.rank(score)
+  claim result.bounds == answer.rank(score)
   claim result.truth == 1 + world.players_above(answer.covered.list(), score)
 
   proof counts_listed_servers(world, answer)
-  Estimate {
-    bounds: answer.digest.rank(score),
-    truth: world.true_rank(answer.covered.list(), score),
-  }
+  Estimate { bounds: answer.rank(score), truth: world.true_rank(answer.covered.list(), score) }
 }
 
 fn estimate_cutoff(answer: Summary, world: World, places: Int) -> Estimate? {
   proved require world.is_origin_of(answer)
-  claim result?.bounds == answer.digest.cutoff(places)
+  claim result?.bounds == answer.cutoff(places)
   claim if result is some(cutoff) {
     spec listed = answer.covered.list()
     world.players_above(listed, cutoff.truth)
@@ -117,7 +114,7 @@ fn estimate_cutoff(answer: Summary, world: World, places: Int) -> Estimate? {
       <= world.players_above(listed, cutoff.truth - 1)
   }
 
-  bounds = try answer.digest.cutoff(places)
+  bounds = try answer.cutoff(places)
   proof counts_listed_servers(world, answer)
   truth = world.true_cutoff(answer.covered.list(), places)
   Estimate { bounds, truth }
@@ -132,7 +129,7 @@ fn rank_table(answer: Summary, world: World, scores: [Score]) -> Text {
     rows.push([
       score.with_commas(),
       between(rank.bounds, place => place.with_commas()),
-      percentile(answer.digest, score).map(share => between(share, percent_text)) else "-",
+      percentile(answer, score).map(share => between(share, percent_text)) else "-",
       rank.truth.with_commas(),
     ])
   }

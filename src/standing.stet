@@ -1,5 +1,6 @@
 // Percentiles and prizes, in the terms that players see.
-import ./digest { Bounds, Digest, Score, count_above }
+import ./digest { Bounds, Score, count_above }
+import ./summary { Summary }
 
 // Shares of the players are in hundredths of a percent.
 const everyone = 10_000
@@ -9,27 +10,33 @@ pub type Places = Size where it >= 1
 pub type Prize = top_places(Places) | top_share(Share)
 
 // Bounds the share of the players who don't beat this score. Returns none if there are no players.
-pub fn percentile(known: Digest, score: Score) -> Bounds? {
-  claim (result is none) == (known.players == 0)
+pub fn percentile(answer: Summary, score: Score) -> Bounds? {
+  claim (result is none) == (answer.digest.players == 0)
   claim if result is some(share) {
-    spec not_ahead = known.scores.size - count_above(known.scores, score)
-    share.low * known.scores.size <= 10_000 * not_ahead <= share.high * known.scores.size
+    spec not_ahead = answer.digest.scores.size - count_above(answer.digest.scores, score)
+    share.low * answer.digest.scores.size
+      <= 10_000 * not_ahead
+      <= share.high * answer.digest.scores.size
   }
 
   claim if result is some(share) { 0 <= share.low and share.high <= 10_000 }
 
   // Each bound is what a rank bound works out to, rounded outward by less than a hundredth.
   claim if result is some(share) {
-    (share.low + 1) * known.players > 10_000 * (known.players + 1 - known.rank(score).high)
-      and (share.high - 1) * known.players < 10_000 * (known.players + 1 - known.rank(score).low)
+    (share.low + 1) * answer.digest.players
+        > 10_000 * (answer.digest.players + 1 - answer.rank(score).high)
+      and (share.high - 1) * answer.digest.players
+        < 10_000 * (answer.digest.players + 1 - answer.rank(score).low)
   }
 
   // So apart from that rounding, they're at most 80 / limit of the players apart.
-  claim if result is some(share) { (share.high - share.low - 2) * known.limit < 80 * 10_000 }
+  claim if result is some(share) {
+    (share.high - share.low - 2) * answer.digest.limit < 80 * 10_000
+  }
 
-  players = known.players
+  players = answer.digest.players
   if players == 0 { return none }
-  rank = known.rank(score)
+  rank = answer.rank(score)
 
   // Rounding outward keeps the true share inside.
   Bounds {

@@ -1,11 +1,17 @@
 test "a percentile is rounded outward" {
-  three = Digest.of([10, 20, 30], 8)
+  three = Summary.of(0, [10, 20, 30], 8)
   expect percentile(three, 9) == Bounds { low: 0, high: 0 }
   expect percentile(three, 20) == Bounds { low: 6666, high: 6667 }
   expect percentile(three, 30) == Bounds { low: 10_000, high: 10_000 }
 }
 
-expect percentile(Digest.of([], 8), 5) is none
+test "a percentile follows the rank that the leaders give" {
+  four = Summary.of(0, [0, 10, 20, 999_999], 1, leader_limit: 2)
+  expect percentile(four, 20) == Bounds { low: 7500, high: 7500 }
+  expect percentile(four, 19) == Bounds { low: 0, high: 5000 }
+}
+
+expect percentile(Summary.of(0, [], 8), 5) is none
 
 test "a share of the players is rounded up to whole places" {
   expect [0, 1, 100, 101].map(players => Prize.top_share(100).places(players)) == [0, 1, 1, 2]

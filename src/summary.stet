@@ -1,6 +1,6 @@
 // What servers swap: a compressed digest, its best players, and the servers whose scores it covers.
 import bitset { BitSet }
-import ./digest { Digest, Score, SizeLimit }
+import ./digest { Bounds, Digest, Score, SizeLimit }
 import ./leaders { LeaderCount, Leaders }
 
 pub type ServerId = Size
@@ -79,4 +79,23 @@ pub fn Summary.merge(self, other: Summary) -> Summary? {
   covered.add_all(other.covered)
   leaders = @leaders.plus(other.leaders)
   Summary { digest: both, leaders, covered, sources: proof_only(@sources + other.sources) }
+}
+
+// The digest's bounds on a score's rank, narrowed by what the leaders show.
+pub fn Summary.rank(self, score: Score) -> Bounds {
+  if @leaders.rank(score) is some(exact) { return Bounds { low: exact, high: exact } }
+
+  // Every known player beats this score.
+  rough = @digest.rank(score)
+  Bounds { low: max(rough.low, @leaders.known() + 1), high: rough.high }
+}
+
+// The digest's bounds on a prize's cutoff, narrowed by what the leaders show.
+pub fn Summary.cutoff(self, places: Int) -> Bounds? {
+  if @leaders.score_in(places) is some(exact) { return Bounds { low: exact, high: exact } }
+
+  // Every known player beats the one in the last place.
+  rough = try @digest.cutoff(places)
+  last = @leaders.last_score() else return rough
+  Bounds { low: rough.low, high: min(rough.high, last - 1) }
 }

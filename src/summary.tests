@@ -26,3 +26,44 @@ test "both partners get the same ranks from a swap" (a: List<Score>, b: List<Sco
     expect merged(first, second).digest.rank(score) == merged(second, first).digest.rank(score)
   }
 }
+
+// Checks an answer against the rules for leaders, worked out from all of its scores.
+fn expect_narrowed(answer: Summary, scores: [Score], leader_limit: Int) {
+  falling = scores.sorted().reversed()
+  last = falling.first_items(leader_limit).last() else 1_000_000
+  known = falling.count(score => score >= last)
+  for score in falling.flat_map(own => [own - 1, own, own + 1]).filter_map(near => Score.of(near)) {
+    truth = 1 + falling.count(other => other > score)
+    rough = answer.digest.rank(score)
+    (low, high) = if score >= last {
+      (truth, truth)
+    } else {
+      (max(rough.low, known + 1), rough.high)
+    }
+
+    expect answer.rank(score) == Bounds { low, high }
+    expect rough.low <= low <= truth <= high <= rough.high
+  }
+
+  for at, truth in falling {
+    rough = answer.digest.cutoff(at + 1) else panic("a player is in this place")
+    (low, high) = if at < known { (truth, truth) } else { (rough.low, min(rough.high, last - 1)) }
+    expect answer.cutoff(at + 1) == Bounds { low, high }
+    expect rough.low <= low <= truth <= high <= rough.high
+  }
+
+  expect answer.cutoff(0) is none and answer.cutoff(falling.size + 1) is none
+}
+
+test "known players get exact answers, and the others' bounds only narrow" (
+  drawn: [List<Score>; 2],
+  room: u8,
+) {
+  spread = each(3, 1_000_000)
+  ranges = each(1, 6)
+  leader_limit = Int(room) % 12
+  own: List<List<Score>> = drawn.map(scores => scores.map(score => score % spread))
+  first = Summary.of(0, own[0], ranges, leader_limit)
+  second = Summary.of(1, own[1], ranges, leader_limit)
+  expect_narrowed(merged(first, second), own[0] + own[1], leader_limit)
+}
