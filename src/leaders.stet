@@ -32,7 +32,7 @@ fn Leaders.of_rising(server: ServerId, rising: [Score], limit: LeaderCount) -> L
   }
 }
 
-// Returns the leaders of both sets of players.
+// Returns the leaders of both sets of players, up to the lower of the two limits.
 pub fn Leaders.plus(self, other: Leaders) -> Leaders {
   limit = min(@limit, other.limit)
   var both = @best + other.best
@@ -45,6 +45,9 @@ pub fn Leaders.plus(self, other: Leaders) -> Leaders {
   ties = dropped_ties + @ties_at(lowest) + other.ties_at(lowest)
   Leaders { limit, best: both[..kept], ties }
 }
+
+// Keeps the first `count` leaders at most. Any others who tie with the last of them become ties.
+pub fn Leaders.first(self, count: LeaderCount) -> Leaders { @plus(Leaders { limit: count }) }
 
 // Returns none if there are no leaders.
 pub fn Leaders.last_score(self) -> Score? { @best.last()?.score }

@@ -29,6 +29,7 @@ data Options {
   leaders: LeaderCount = 0,          // give exact places to this many of the best players
   score: List<Score>,                // rank this score
   prize: List<Prize>,                // find the cutoff for the top 100, or the top 1%
+  board: LeaderCount = 0,            // list this many of the leaders, and their servers
   crash: List<Outage>,               // crash these servers, as in 3, 3@50ms or 8-15@120ms
   crashes: Size = 0,                 // crash this many at random, on top of the named ones
   loss: Percent = 0,                 // the percentage of messages that are lost
@@ -40,6 +41,7 @@ data Options {
 }
   where servers * (min(ranges, players) + min(leaders, players)) <= max_ranges_and_leaders,
     "--servers * (min(--ranges, --players) + min(--leaders, --players)) must be at most 4096000, so lower --servers, --ranges or --leaders",
+    board <= leaders, "--board is more than --leaders",
     crashes <= servers, "--crashes is more than --servers",
     crash.all(outage => outage.last < servers), "--crash names a server that doesn't exist",
     crashes <= unnamed(crash, servers).size,
@@ -53,8 +55,8 @@ Options is cli.Cli {
 }
 
 fn Options.questions(self) -> Questions {
-  if not @score.is_empty() or not @prize.is_empty() {
-    return Questions { scores: @score, prizes: @prize }
+  if not @score.is_empty() or not @prize.is_empty() or @board > 0 {
+    return Questions { scores: @score, prizes: @prize, board: @board }
   }
 
   Questions {

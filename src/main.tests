@@ -34,6 +34,7 @@ test "only the questions that are asked are answered" with scenarios {
     expect text.ends_with("  999,999     1      100.00          1\n")
     expect not printed("--prize 3").contains("Rank")
     expect printed("").contains("Rank") and printed("").contains("top 50%")
+    expect printed("--leaders 5 --board 0").contains("top 50%")
   })
 }
 
@@ -267,7 +268,8 @@ test "leaders are counted in the Covers line, and change nothing else about a ru
 test "a player who ties with the last leader gets an exact place too" with scenarios {
   with_tool(() => {
     questions = "--score 972144 --score 972143 --prize 2 --prize 3 --prize 4"
-    result = run_command("--servers 8 --players 400000 --seed 299 {questions} --leaders 2")
+    result =
+      run_command("--servers 8 --players 400000 --seed 299 {questions} --leaders 2 --board 2")
     expect result.exit_code == 0
     expect result.stdout == """
       Messages: 50 sent, 0 lost, 0 duplicated
@@ -286,7 +288,120 @@ test "a player who ties with the last leader gets an exact place too" with scena
         top 3       3             972,144      972,144
         top 4       4  750,000 to 972,143      961,447
 
+        Rank    Score  Server
+           1  976,332       4
+           2  972,144       1
+        Tied with the last: 1 more player
+
       """
+  })
+}
+
+test "the board may name a crashed server, but only if the answer covers it" with scenarios {
+  with_tool(() => {
+    fleet = "--servers 8 --players 8000 --ranges 50 --crash 4 --crash 5@1300ms --duplicates 100"
+    result = run_command("{fleet} --prize 1 --prize 5 --leaders 5 --board 5")
+    expect result.exit_code == 0
+    expect result.stdout == """
+      Messages: 152 sent, 0 lost, 152 duplicated
+      Crashed: servers 4-5
+      The last answer was ready after 701ms.
+
+      Answer from servers 0-3, 6-7
+        Covers servers 0-3, 5-7: 7,000 players in 43 ranges, with 5 leaders
+        Leaves out server 4
+
+        Prize  Places  Cutoff score  True cutoff
+        top 1       1       799,853      799,853
+        top 5       5       566,172      566,172
+
+        Rank    Score  Server
+           1  799,853       5
+           2  653,660       5
+           3  621,194       5
+           4  572,438       2
+           5  566,172       5
+
+      """
+  })
+}
+
+test "each answer has its own board, which is left out if it's empty" with scenarios {
+  with_tool(() => {
+    fleet = "--servers 3 --players 2 --ranges 1 --loss 100 --tries 1"
+    result = run_command("{fleet} --score 0 --prize 2 --leaders 5 --board 5")
+    expect result.exit_code == 0
+    expect result.stdout == """
+      Messages: 6 sent, 6 lost, 0 duplicated
+      Crashed: none
+      The last answer was ready after 200ms.
+
+      Answer from server 0
+        Covers server 0: 1 player in 1 range, with 1 leader
+        Leaves out servers 1-2
+
+        Score  Rank  Percentile  True rank
+            0     2        0.00          2
+
+        Prize  Places     Cutoff score  True cutoff
+        top 2       2  too few players            -
+
+        Rank    Score  Server
+           1  122,414       0
+
+      Answer from server 1
+        Covers server 1: 1 player in 1 range, with 1 leader
+        Leaves out servers 0, 2
+
+        Score  Rank  Percentile  True rank
+            0     2        0.00          2
+
+        Prize  Places     Cutoff score  True cutoff
+        top 2       2  too few players            -
+
+        Rank   Score  Server
+           1  90,978       1
+
+      Answer from server 2
+        Covers server 2: 0 players in 0 ranges, with 0 leaders
+        Leaves out servers 0-1
+
+        Score  Rank  Percentile  True rank
+            0     1           -          1
+
+        Prize  Places     Cutoff score  True cutoff
+        top 2       2  too few players            -
+
+      """
+  })
+}
+
+test "a huge --leaders is fine for a few players, and --board is a question" with scenarios {
+  with_tool(() => {
+    fleet = "--servers 4096 --players 500 --crash 1-4095 --tries 1"
+    result = run_command("{fleet} --leaders 9223372036854775807 --board 2")
+    expect result.exit_code == 0
+    expect result.stdout == """
+      Messages: 4,095 sent, 0 lost, 0 duplicated
+      Crashed: servers 1-4095
+      The last answer was ready after 7.8s.
+
+      Answer from server 0
+        Covers server 0: 1 player in 1 range, with 1 leader
+        Leaves out servers 1-4095
+
+        Rank    Score  Server
+           1  122,414       0
+
+      """
+  })
+}
+
+test "--board may be as large as --leaders, and no larger" with scenarios {
+  with_tool(() => {
+    expect refusal("--leaders 10 --board 11").contains("--board is more than --leaders")
+    most = Int.max_value()
+    expect printed("--leaders {most} --board {most}") == printed("--leaders 100 --board 100")
   })
 }
 
@@ -298,6 +413,9 @@ test "an option that's out of range is refused" with scenarios {
     ("--ranges", "9223372036854775808"),
     ("--leaders", "-1"),
     ("--leaders", "9223372036854775808"),
+    ("--board", "-1"),
+    ("--board", "1"),
+    ("--board", "9223372036854775808"),
     ("--score", "1000000"),
     ("--prize", "101%"),
     ("--crash", "64"),

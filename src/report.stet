@@ -1,12 +1,13 @@
 // Puts a run's outcome into words.
 import unicode
 import ./digest { Bounds, Score }
+import ./leaders { LeaderCount, Leaders }
 import ./network { Fate, Outcome, Sighting }
 import ./standing { Prize, percent_text, percentile }
 import ./summary { ServerId, Summary }
 import ./world { World, counts_listed_servers }
 
-pub data Questions { scores: List<Score>, prizes: List<Prize> }
+pub data Questions { scores: List<Score>, prizes: List<Prize>, board: LeaderCount = 0 }
 
 pub fn trace_line(at: Duration, id: ServerId, sighting: Sighting) -> Text {
   what = match sighting {
@@ -76,6 +77,7 @@ pub fn answers(outcome: Outcome, world: World, questions: Questions) -> Text {
     text.add(coverage(group.answer.value, outcome.fates.size))
     text.add(rank_table(group.answer.value, world, questions.scores))
     text.add(prize_table(group.answer.value, world, questions.prizes))
+    text.add(board(group.answer.leaders.first(questions.board)))
   }
 
   text
@@ -153,6 +155,18 @@ fn prize_table(answer: Summary, world: World, prizes: [Prize]) -> Text {
   }
 
   tabulate(["Prize", "Places", "Cutoff score", "True cutoff"], rows)
+}
+
+fn board(shown: Leaders) -> Text {
+  var rows = List<List<Text>>()
+  for leader in shown.best {
+    rank = shown.rank(leader.score) else panic("a leader's rank is known")
+    rows.push([rank.with_commas(), leader.score.with_commas(), "{leader.server}"])
+  }
+
+  text = tabulate(["Rank", "Score", "Server"], rows)
+  if shown.ties == 0 { return text }
+  text + "  Tied with the last: {shown.ties.with_noun("more player", "more players")}\n"
 }
 
 fn tabulate(take headings: List<Text>, rows: List<List<Text>>) -> Text {

@@ -107,3 +107,21 @@ test "with no survivors there's no answer" {
   crashes = ids(3).map(id => Crash { server: id, at: 1h })
   expect report_of(9, Faults { crashes }).ends_with("servers 0-2\nNo server is left to answer.\n")
 }
+
+test "equal scores share a rank on the board, and ties are counted whether or not they lead" {
+  leaders = Leaders.of(1234, [70, 70, 90], 6).plus(Leaders.of(0, List.filled(1002, Score(50)), 6))
+  expect board(leaders.first(4)) == """
+
+      Rank  Score  Server
+         1     90    1234
+         2     70    1234
+         2     70    1234
+         4     50       0
+      Tied with the last: 1,001 more players
+
+    """
+
+  expect board(leaders.first(2)).ends_with("1234\n  Tied with the last: 1 more player\n")
+  expect board(leaders.first(3)).ends_with("1234\n")
+  expect board(leaders.first(0)) == ""
+}
