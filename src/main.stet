@@ -79,6 +79,7 @@ fn simulate_fleet(options: Options) -> Text {
   claim before network.run(firsts, tries, chosen, _, _) {
     firsts.size == options.servers
       and origin_of(firsts).limit == options.ranges
+      and origin_of(firsts).leader_limit == options.leaders
       and origin_of(firsts).scores.sum(own => own.size) == options.players
       and tries == options.tries
       and chosen.loss == options.loss

@@ -29,7 +29,7 @@ fn first_of(fleet: Size, tries: Tries) -> Server {
   setting: ProofOnly<Setting> = proof_only(
     Setting {
       fleet,
-      origin: Origin { scores: List.filled(fleet, [500]), limit: 8 },
+      origin: Origin { scores: List.filled(fleet, [500]), limit: 8, leader_limit: 0 },
       tries,
       max_delay: 1s,
     }

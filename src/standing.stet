@@ -2,6 +2,8 @@
 import ./digest { Bounds, Score, count_above }
 import ./summary { Summary }
 
+part proofs/standing
+
 // Shares of the players are in hundredths of a percent.
 const everyone = 10_000
 
@@ -37,6 +39,12 @@ pub fn percentile(answer: Summary, score: Score) -> Bounds? {
   players = answer.digest.players
   if players == 0 { return none }
   rank = answer.rank(score)
+  proof shares_stay_close(
+    players + 1 - rank.high,
+    players + 1 - rank.low,
+    players,
+    answer.digest.limit,
+  )
 
   // Rounding outward keeps the true share inside.
   Bounds {

@@ -20,7 +20,11 @@ pub spec fn World.players_above(self, among: [ServerId], mark: Int) -> Int {
 }
 
 pub spec fn World.is_origin_of(self, answer: Summary) -> Bool {
-  answer.comes_from(Origin { scores: @scores, limit: answer.digest.limit })
+  answer.comes_from(Origin {
+    scores: @scores,
+    limit: answer.digest.limit,
+    leader_limit: answer.leaders.limit,
+  })
 }
 
 // Deals the players evenly to the servers. Scores have a long tail, as in most games, and some
@@ -52,7 +56,7 @@ fn draw_score(median: F64, edit rng: random.Rng) -> Score {
 
 // What each server starts with.
 pub fn World.summaries(self, limit: SizeLimit, leader_limit: LeaderCount = 0) -> List<Summary> {
-  spec origin = Origin { scores: @scores, limit }
+  spec origin = Origin { scores: @scores, limit, leader_limit }
   claim result.size == @scores.size and origin_of(result) == origin
   claim every id, own in result { own.is_first_of(id, origin) }
 

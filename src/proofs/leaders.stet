@@ -38,3 +38,15 @@ proof fn leader_is_in_place(top: Leaders, at: Int) {
   prove top.best[at..].count(leader => leader.score > score) == 0
   prove top.best[..at + 1].count(leader => leader.score > score - 1) == at + 1
 }
+
+pub proof fn top_ranks_are_known(top: Leaders, score: Score) {
+  claim if top.scores().has(score) and count_above(top.scores(), score) < top.limit {
+    top.last_score() is some(last) and score >= last
+  }
+
+  counts_add_up(top, score)
+  if top.scores().has(score) and top.last_score() is some(last) and score < last {
+    prove top.best.count(leader => leader.score > score) == top.best.size
+    prove count_above(top.scores(), score) < top.players.size
+  }
+}

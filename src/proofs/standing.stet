@@ -1,0 +1,13 @@
+part of standing
+
+// Counts that are as close as a digest's ranks are still close as shares of the players.
+proof fn shares_stay_close(fewest: Int, most: Int, players: Int, limit: Int) {
+  require 0 <= fewest <= most, players >= 1, limit >= 1, most - fewest <= 20 * (4 * players / limit)
+
+  spec gap = (10_000 * most).ceil_div(players) - 10_000 * fewest / players - 2
+  claim gap * limit < 80 * 10_000
+
+  prove (most - fewest) * limit <= 80 * players
+  prove gap * players < 10_000 * (most - fewest)
+  prove gap * limit * players < 80 * 10_000 * players
+}
