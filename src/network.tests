@@ -9,8 +9,8 @@ fn scores_of(id: ServerId) -> List<Score> {
   List.filled_by(id * 5 % 7, at => rng.between(0, if at % 2 == 0 { 3 } else { max_score }))
 }
 
-fn firsts(fleet: Size) -> List<Summary> {
-  List.filled_by(fleet, id => Summary.of(id, scores_of(id), 24))
+fn firsts(fleet: Size, leader_limit: Size = 0) -> List<Summary> {
+  List.filled_by(fleet, id => Summary.of(id, scores_of(id), 24, leader_limit))
 }
 
 fn play(fleet: Size, faults: Faults, seed: Int = 1, tries: Tries = 3) -> Outcome {
@@ -135,5 +135,25 @@ test "servers with the same coverage have the same answer" (fleet: SmallFleet, s
     for score in answer.covered.list().flat_map(id => scores_of(id)) {
       expect first.digest.rank(score) == answer.digest.rank(score)
     }
+  }
+}
+
+test "whatever fails, an answer's leaders are the best players of the servers that it covers" (
+  fleet: SmallFleet,
+  room: u8,
+  drawn: List<(u8, Millis)>,
+  loss: Percent,
+  duplicates: Percent,
+  seed: Int,
+) {
+  limit = Size(room % 40)
+  faults = Faults { crashes: crashes_in(fleet, drawn), loss, duplicates, max_delay: 150ms }
+  for fate in run_unwatched(firsts(fleet, limit), 3, faults, random.new(seed)).fates {
+    :answered(answer, _) = fate else continue
+    var everyone = answer.covered.list().flat_map(id => scores_of(id).map(score => (score, id)))
+    everyone.sort_by(((score, id)) => (-score, id))
+    top = everyone.first_items(limit)
+    expect answer.leaders.best.map(leader => (leader.score, leader.server)) == top
+    expect answer.leaders.ties == everyone[top.size..].count(((score, _)) => top.last()?.0 == score)
   }
 }

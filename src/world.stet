@@ -3,7 +3,7 @@
 import parallel
 import random
 import ./digest { Score, SizeLimit, count_above, max_score }
-import ./leaders { LeaderCount }
+import ./leaders { LeaderCount, Player, players_on }
 import ./rounds { FleetSize }
 import ./summary { Origin, ServerId, Summary, origin_of }
 

@@ -39,3 +39,36 @@ proof fn sources_add_up(world: World, sources: [summary.Source], mark: Int) {
   claim count_above(sources.flat_map(source => source.scores), mark)
     == world.players_above(sources.map(source => source.server), mark)
 }
+
+// An answer's leaders are chosen from each player of the servers that it lists, and nobody else.
+pub proof fn leads_listed_servers(world: World, answer: Summary, player: Player) {
+  require world.is_origin_of(answer)
+  claim answer.leaders.players.count_of(player)
+    == if answer.covered.has(player.server) {
+      world.scores[player.server].count_of(player.score)
+    } else {
+      0
+    }
+
+  sources_hold(world, answer.sources, player)
+}
+
+proof fn sources_hold(world: World, sources: [summary.Source], player: Player) {
+  require every source in sources {
+    source.server < world.scores.size and source.scores == world.scores[source.server]
+  }
+
+  claim sources.flat_map(source => players_on(source.server, source.scores)).count_of(player)
+    == sources.count(source => source.server == player.server)
+      * (world.scores.get(player.server) else []).count_of(player.score)
+
+  if sources.last() is some(last) {
+    sources_hold(world, sources[..sources.size - 1], player)
+    server_holds(last.server, last.scores, player)
+  }
+}
+
+proof fn server_holds(server: ServerId, scores: [Score], player: Player) {
+  claim players_on(server, scores).count_of(player)
+    == if server == player.server { scores.count_of(player.score) } else { 0 }
+}
