@@ -52,9 +52,7 @@ pub fn Leaders.of(server: ServerId, scores: [Score], limit: LeaderCount) -> Lead
 
   // A server may have millions of scores, so they're only copied if they need sorting.
   if scores.is_sorted() { return Leaders.of_rising(server, scores, limit, players) }
-  rising = scores.sorted()
-  proof permutation_map(rising, scores, score => Player { score, server })
-  Leaders.of_rising(server, rising, limit, players)
+  Leaders.of_rising(server, scores.sorted(), limit, players)
 }
 
 fn Leaders.of_rising(
@@ -132,10 +130,7 @@ pub fn Leaders.rank(self, score: Score) -> Int? {
 
   if score < (try @last_score()) { return none }
   ahead = @best.partition_point(leader => leader.score > score)
-  prove every at, leader in @best { (leader.score > score) == (at < ahead) }
   prove @best.count(leader => leader.score > score) == ahead
-  prove @others.count(other => other.score > score) == 0
-  proof counts_add_up(self, score)
   1 + ahead
 }
 

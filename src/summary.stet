@@ -102,7 +102,6 @@ pub fn Summary.rank(self, score: Score) -> Bounds {
   // From a player's side: anyone whose rank is within the number of leaders is told it exactly.
   claim if @digest.scores.has(score) and truth <= @leaders.limit { result.low == result.high }
 
-  proof leaders.top_ranks_are_known(@leaders, score)
   rough = @digest.rank(score)
   if @leaders.rank(score) is some(exact) { return Bounds { low: exact, high: exact } }
 

@@ -9,11 +9,9 @@ proof fn others_stay_behind(side: Leaders, rivals: [Player], both: [Player], lim
   claim side.others.is_empty() or (side.best.last() is some(own) and may_precede(last, own))
   claim every other in side.others { may_precede(last, other) }
 
-  permutation_size(side.best + side.others, side.players)
   if not side.others.is_empty() {
     spec own = side.best[side.best.size - 1]
     prove side.best.count(player => may_precede(player, own)) == side.best.size
-    prove both.count(player => may_precede(player, own)) >= limit
     prove may_precede(last, own) or both[limit - 1..].count(player => may_precede(player, own)) == 0
   }
 }
@@ -37,16 +35,4 @@ proof fn leader_is_in_place(top: Leaders, at: Int) {
   counts_add_up(top, score - 1)
   prove top.best[at..].count(leader => leader.score > score) == 0
   prove top.best[..at + 1].count(leader => leader.score > score - 1) == at + 1
-}
-
-pub proof fn top_ranks_are_known(top: Leaders, score: Score) {
-  claim if top.scores().has(score) and count_above(top.scores(), score) < top.limit {
-    top.last_score() is some(last) and score >= last
-  }
-
-  counts_add_up(top, score)
-  if top.scores().has(score) and top.last_score() is some(last) and score < last {
-    prove top.best.count(leader => leader.score > score) == top.best.size
-    prove count_above(top.scores(), score) < top.players.size
-  }
 }

@@ -6,8 +6,4 @@ proof fn shares_stay_close(fewest: Int, most: Int, players: Int, limit: Int) {
 
   spec gap = (10_000 * most).ceil_div(players) - 10_000 * fewest / players - 2
   claim gap * limit < 80 * 10_000
-
-  prove (most - fewest) * limit <= 80 * players
-  prove gap * players < 10_000 * (most - fewest)
-  prove gap * limit * players < 80 * 10_000 * players
 }

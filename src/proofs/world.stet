@@ -62,13 +62,5 @@ proof fn sources_hold(world: World, sources: [summary.Source], player: Player) {
     == sources.count(source => source.server == player.server)
       * (world.scores.get(player.server) else []).count_of(player.score)
 
-  if sources.last() is some(last) {
-    sources_hold(world, sources[..sources.size - 1], player)
-    server_holds(last.server, last.scores, player)
-  }
-}
-
-proof fn server_holds(server: ServerId, scores: [Score], player: Player) {
-  claim players_on(server, scores).count_of(player)
-    == if server == player.server { scores.count_of(player.score) } else { 0 }
+  if sources.last() is some(last) { sources_hold(world, sources[..sources.size - 1], player) }
 }
