@@ -33,19 +33,53 @@ Server 2 had passed its summary on before it crashed, so its players still count
     tmp/main --help
 
 A q-digest's error is a share of all the players, about half a percent with the default 2,000
-ranges. So it's good for percentiles, and rough for the top few places.
+ranges. So it's good for percentiles, and rough for the top few places unless you add `--leaders`.
 
 If an answer leaves out a server that didn't crash, raise `--tries`. Lost or slow messages can make a
 live server look silent, and a server doesn't go back for a half that it gave up on. Over seeds 0 to
 99, `--loss 20 --tries 12` and `--delay 500ms --tries 11` never left out a live server. The price is
 a longer wait for a crashed server, as each try takes 100ms.
 
+## Paying prizes
+`--leaders N` has every summary also carry its N best players, each a score and the server that it's
+on. Higher scores come first, and then lower server numbers. A summary also counts how many more of
+its players tie with its last leader. Those and the leaders are its known players.
+- A score at or above the last leader's gets its exact rank, and a prize that ends among the known
+  players gets its exact cutoff.
+- Any other rank or cutoff gets the q-digest's bounds, less what the known players rule out.
+
+`--board K` ends each answer with its first K leaders, and K can't be above `--leaders`. Both are 0
+by default. To pay the top three:
+
+    $ tmp/main --leaders 1000 --prize 3 --prize 1000 --prize 0.1% --board 3
+    Messages: 851 sent, 0 lost, 0 duplicated
+    Crashed: none
+    The last answer was ready after 342ms.
+
+    Answer from servers 0-63
+      Covers servers 0-63: 2,000,000 players in 1,986 ranges, with 1,000 leaders
+
+         Prize  Places        Cutoff score  True cutoff
+         top 3       3             999,585      999,585
+      top 1000   1,000             804,658      804,658
+      top 0.1%   2,000  625,000 to 804,657      730,597
+
+      Rank    Score  Server
+         1  999,986      54
+         2  999,843      21
+         3  999,585      49
+
+The winners are on servers 54, 21 and 49. Equal scores share a rank, and if the board ends inside a
+tie, a line such as "Tied with the last: 2 more players" follows it. Raise both options by that many
+to see their servers. A board has only the servers that its answer covers, so look for a "Leaves out"
+line before you pay.
+
 ## Limits
 One process holds every server's scores and summaries, so the command refuses a run unless:
 - `--servers` is at most 4,096.
 - `--players` is at most 200,000,000.
-- `--servers` times the smaller of `--ranges` and `--players` is at most 4,096,000. So the default
-  ranges allow 2,048 servers.
+- `--servers` × (min(`--ranges`, `--players`) + min(`--leaders`, `--players`)) is at most 4,096,000.
+  So the default ranges allow 2,048 servers with no leaders, or 62,000 leaders on 64 servers.
 
 An allowed run may still be too large for your machine. These were measured on 4 cores, with no
 faults. Faults that split the fleet into many different answers can make a run much slower.
@@ -61,6 +95,18 @@ faults. Faults that split the fleet into many different answers can make a run m
 | 64 | 200,000,000 | 64,000 | 3.8 GB | 26 s |
 | 4,096 | 200,000,000 | 1,000 | 5.2 GB | 51 s |
 
+These have leaders, and a board of them all. Each but the first is at the third limit.
+
+| `--servers` | `--players` | `--ranges` | `--leaders` | Peak memory | Time |
+|-:|-:|-:|-:|-:|-:|
+| 64 | 2,000,000 | 2,000 | 1,000 | 0.1 GB | 0.9 s |
+| 4,096 | 2,000,000 | 1 | 999 | 0.9 GB | 3 s |
+| 4,096 | 2,000,000 | 500 | 500 | 3.5 GB | 17 s |
+| 4,096 | 500 | 2,000 | 2⁶³ − 1 | 2.8 GB | 5 s |
+| 1 | 200,000,000 | 1 | 4,095,999 | 3.2 GB | 31 s |
+| 64 | 200,000,000 | 2,000 | 62,000 | 2.5 GB | 19 s |
+| 4,096 | 200,000,000 | 500 | 500 | 4.0 GB | 51 s |
+
 ## What's proved
 **Summaries,** for any scores, merged in any order:
 - Compressing a digest keeps its total count exactly, always ends, and leaves it within its limit.
@@ -73,11 +119,18 @@ faults. Faults that split the fleet into many different answers can make a run m
   sparse, that can still be a wide range of scores.
 - Percentile bounds are the rank bounds as a share of the players, rounded outward by under 0.01.
 - A prize's percentage becomes the fewest places that hold that share of the players.
+- A summary's leaders are exactly its best `--leaders` players, in order, or all of them if it has
+  fewer. Its count of the others who tie with the last is exact. The same holds of a board's fewer
+  rows, and their ranks are exact.
+- Every known player gets an exact rank, and every prize that ends among them gets an exact cutoff.
+- Leaders never widen the q-digest's bounds on a rank or a cutoff.
 
 **Runs,** for any fleet, with any crashes and any lost, repeated or late messages:
 - Each answer counts exactly the made-up scores of the servers that it lists, and fits `--ranges`.
   The true ranks and cutoffs that the report works out are right for those servers, and are within
   the bounds that it pairs them with.
+- Each answer's leaders are chosen from all the players of the servers that it lists, and no others.
+  Each leader is on the server that's given for it.
 - Both halves of a group agree on each round, the search for substitutes can reach the whole of the
   other half, and no server ever has to refuse a reply for overlapping.
 - A server that's told "busy" in its present round starts its count of tries again. If its search
@@ -91,8 +144,9 @@ faults. Faults that split the fleet into many different answers can make a run m
   `--crashes` others crash.
 - No scores are made up for a run that's over a limit, as the limits are checked whenever the options
   are read. They belong to the command: the rules for summaries and the network hold for any size.
-- The run is started with the given `--servers`, `--players`, `--ranges`, `--tries`, `--loss`,
-  `--duplicates` and `--delay`. The report sorts its answers by how many servers they cover.
+- The run is started with the given `--servers`, `--players`, `--ranges`, `--leaders`, `--tries`,
+  `--loss`, `--duplicates` and `--delay`. The report sorts its answers by how many servers they
+  cover.
 
 **Where the proofs stop:**
 - They end at the report's numbers, and not at its text.
@@ -115,15 +169,18 @@ faults. Faults that split the fleet into many different answers can make a run m
   different answer once, with the servers that hold it.
 - That the time given for the last answer is when the last survivor finished.
 - The report's text: its tables, its lists of servers, and putting each number in the right place.
+  That includes giving each answer a board of its own leaders, as long as `--board` asks for.
+- That `--leaders` leaves the ranges, messages, times, coverage and trace as they are without it.
 - That the default run's error is about half a percent. The proved limit there is 4%.
-- That runs at the limits finish. `PROGRAM=tmp/main slow/limits.sh` takes about two minutes, so it's
-  run by hand.
+- That runs at the limits finish. `PROGRAM=tmp/main slow/limits.sh` takes about three minutes,
+  so it's run by hand.
 
 ## The code
 | In src/ | What it holds |
 |-|-|
 | tree, digest, span | The q-digest |
-| summary | A digest and the servers that it covers |
+| leaders | The best players, and the ties with the last |
+| summary | A digest, its leaders and the servers that they cover, and the bounds that they give |
 | rounds, server | The rules that each server follows |
 | standing | Percentiles and prizes |
 | world, crashes | The made-up scores and crashes |

@@ -29,7 +29,7 @@ data Options {
   leaders: LeaderCount = 0,          // give exact places to this many of the best players
   score: List<Score>,                // rank this score
   prize: List<Prize>,                // find the cutoff for the top 100, or the top 1%
-  board: LeaderCount = 0,            // list this many of the leaders, and their servers
+  board: LeaderCount = 0,            // list this many leaders and their servers, up to --leaders
   crash: List<Outage>,               // crash these servers, as in 3, 3@50ms or 8-15@120ms
   crashes: Size = 0,                 // crash this many at random, on top of the named ones
   loss: Percent = 0,                 // the percentage of messages that are lost
