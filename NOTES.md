@@ -5,7 +5,12 @@ SPEC.md is a short brief, so these were decided here.
 - **Do ties share a rank?** Yes. A score's rank is one more than the number of higher scores.
 - **Must the servers agree?** No. Faults can leave them with answers that cover different servers,
   and each answer is right for the servers that it lists.
-- **Does a crashed server come back?** No. Its scores still count if it had passed them on.
+- **Does a crashed server come back?** No. Its scores still count if it had passed them on, or with
+  `--restore`.
+- **Is a backup added to an answer that already covers its server?** No, as that would break rule 4.
+  So that server isn't in the answer's "From backup" line.
+- **Are restored answers the same if they cover the same servers?** Only if they used the same
+  backups. Otherwise they're printed apart, as their "From backup" lines differ and their bounds may.
 - **When is the network sound?** When it loses no message and each takes under 50ms, so that a
   response always beats the next retry. It may still repeat and reorder them, and servers may crash.
 - **When is a number too long for 64 bits?** Above 9,223,372,036,854,775,807, as the options are
@@ -29,6 +34,9 @@ SPEC.md is a short brief, so these were decided here.
 10. Every known player (a leader, or one who ties with the last) gets an exact rank, and every prize
     that ends among them gets an exact cutoff.
 11. Leaders never widen a bound, or put the truth outside it.
+12. With `--restore`, no answer leaves out a server that crashed.
+13. Restoring never drops a server that an answer would have covered without it, and never adds one
+    that stayed up.
 
 ## Other rules
 - Scores are whole numbers from 0 to 999,999, and higher is better.
@@ -50,6 +58,7 @@ SPEC.md is a short brief, so these were decided here.
 - `--crashes` can pick any server that no `--crash` names, and the run is refused if too few are
   left. Those crashes are spread over one `--delay` for each round.
 - A message takes a whole number of milliseconds, from 1 up to `--delay`.
-- The answer that covers the most servers is printed first.
+- The answer that covers the most servers, counting restored ones, is printed first. Answers that
+  cover equally many go by the lowest server that gives each.
 - The exit code is 0 even if every server crashes, 2 for a bad option, and 3 if the report couldn't
   be written. A bad option gets one line on standard error, and nothing on standard output.
