@@ -32,8 +32,11 @@ pub spec fn Faults.has_crash(self, id: Int, at: Duration) -> Bool {
   any crash in @crashes { crash.server == id and crash.at == at }
 }
 
-// How a server ended up. One that crashes has no answer to give, even if it had finished.
-pub type Fate = answered(Frozen<Summary>, at: Duration) | crashed(at: Duration)
+// How a server ended up. One that crashes has no answer to give, even if it had finished, and
+// leaves only its backup.
+pub type Fate =
+  | answered(Frozen<Summary>, at: Duration)
+  | crashed(backup: Frozen<Summary>, at: Duration)
 
 pub data Traffic { sent: Size = 0, lost: Size = 0, duplicated: Size = 0 }
 pub data Outcome { fates: List<Fate>, traffic: Traffic }
@@ -280,11 +283,11 @@ pub fn run(
 
   // Each server that's meant to crash does, at the earliest of its times, and no other server does.
   claim every crash in faults.crashes {
-    result.fates[crash.server] is :crashed(at) and at <= crash.at
+    result.fates[crash.server] is :crashed(_, at) and at <= crash.at
   }
 
   claim every id, fate in result.fates {
-    if fate is :crashed(at) { faults.has_crash(id, at) }
+    if fate is :crashed(_, at) { faults.has_crash(id, at) }
   }
 
   // Every server that stays up has an answer, which on a sound network covers all that stay up.
@@ -340,7 +343,7 @@ fn Host.fate(self) -> Fate {
   claim never panics
   claim if result is :answered(_, at) { @finished_at == at }
 
-  if @crashed_at is some(at) { return :crashed(at) }
+  if @crashed_at is some(at) { return :crashed(@node.backup(), at) }
   :answered(answer_of(@node), @finished_at else panic("a server with no alarm set has finished"))
 }
 

@@ -83,7 +83,15 @@ test "messages are lost, repeated and delayed as often as the faults say" {
 
 test "a server that's named twice crashes once, at the earlier time" {
   crashes: List<Crash> = [Crash { server: 1, at: 9ms }, Crash { server: 1, at: 5ms }]
-  expect play(2, Faults { crashes }).fates[1] is :crashed(at) and at == 5ms
+  expect play(2, Faults { crashes }).fates[1] is :crashed(_, at) and at == 5ms
+}
+
+test "whenever a server crashes, it leaves a backup of just its own players" {
+  crashes: List<Crash> = [Crash { server: 1, at: each(0s, 3ms, 1h) }]
+  fate = play(4, Faults { crashes, max_delay: 1ms }).fates[1]
+  :crashed(backup, _) = fate else panic("it was told to crash")
+  expect backup.covered.list() == [1]
+  expect_truthful(backup.value)
 }
 
 test "on a sound network, each survivor's answer covers every survivor" (
@@ -117,7 +125,7 @@ test "whatever fails, each survivor has a true answer, and no overlap is ever of
   })
 
   for id, fate in outcome.fates {
-    expect (fate is :crashed(_)) == crashes.any(crash => crash.server == id)
+    expect (fate is :crashed(_, _)) == crashes.any(crash => crash.server == id)
     if fate is :answered(answer, _) {
       expect answer.covered.has(id)
       expect_truthful(answer.value)

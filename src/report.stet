@@ -27,7 +27,7 @@ pub fn trace_line(at: Duration, id: ServerId, sighting: Sighting) -> Text {
 
 pub fn overview(outcome: Outcome) -> Text {
   traffic = outcome.traffic
-  crashed = ids(outcome.fates.size).filter(id => outcome.fates[id] is :crashed(_))
+  crashed = ids(outcome.fates.size).filter(id => outcome.fates[id] is :crashed(_, _))
   var text = "Messages: {traffic.sent.with_commas()} sent, {traffic.lost.with_commas()} lost, "
   text.add("{traffic.duplicated.with_commas()} duplicated\n")
   text.add("Crashed: {if crashed.is_empty() { "none" } else { servers(crashed) }}\n")

@@ -133,6 +133,9 @@ pub fn Server.new(
   Server { id, rounds: rounds.schedule(id, fleet), tries, summaries: [Frozen.of(own)], setting }
 }
 
+// The summary of its own players, as it was before the rounds began.
+pub fn Server.backup(self) -> Frozen<Summary> { @summaries[0] }
+
 // Returns none until every round is over.
 pub fn Server.answer(self) -> Frozen<Summary>? {
   claim if @alarm is none { result is not none }
