@@ -1,0 +1,69 @@
+import random
+import ./network { Crash, Faults, Percent }
+import ./world { World }
+
+type SmallFleet = Size where 1 <= it <= 12
+
+fn play(world: World, faults: Faults, seed: Int = 1) -> List<Fate> {
+  network.run_unwatched(world.summaries(16, 5), 2, faults, random.new(seed)).fates
+}
+
+test "a crashed server that had passed its summary on isn't counted again" {
+  crashes: List<Crash> = [Crash { server: 3, at: 0s }, Crash { server: 1, at: 1h }]
+  fates = play(World.make_up(4, 40, 1), Faults { crashes })
+  :answered(original, _) = fates[0] else panic("server 0 stays up")
+  restored = restore(original, fates)
+  expect restored.from_backup == [3]
+  expect restored.answer.covered.list() == [0, 1, 2, 3] and restored.answer.digest.players == 40
+}
+
+test "backups are added one at a time, lowest server first" {
+  world = World.make_up(4, 400, 1)
+  crashes: List<Crash> = [3, 1, 0].map(id => Crash { server: id, at: 0s })
+  fates = play(world, Faults { crashes })
+  :answered(original, _) = fates[2] else panic("server 2 stays up")
+  (order, is_expected) = each(([0, 1, 3], true), ([3, 1, 0], false))
+  own = world.summaries(16, 5)
+  var by_hand = original.value
+  for id in order {
+    by_hand = by_hand.merge(own[id]) else panic("the ids differ")
+  }
+
+  restored = restore(original, fates).answer
+  expect world.scores[2].all(score => restored.rank(score) == by_hand.rank(score)) == is_expected
+}
+
+// Checks an answer against the raw scores of the servers that it lists.
+fn expect_truthful(answer: Summary, world: World) {
+  var everyone = answer.covered.list().flat_map(id => world.scores[id].map(score => (score, id)))
+  everyone.sort_by(((score, id)) => (-score, id))
+  expect answer.digest.players == everyone.size and answer.digest.range_count() <= 16
+  expect answer.leaders.best.map(leader => (leader.score, leader.server)) == everyone.first_items(5)
+  for at in 0..everyone.size by 7 {
+    score = everyone[at].0
+    rank = answer.rank(score)
+    expect rank.low <= 1 + everyone.count(((other, _)) => other > score) <= rank.high
+    expect answer.cutoff(at + 1) is some(range) and range.low <= score <= range.high
+  }
+}
+
+test "whatever fails, an answer gains just the crashed servers that it lacked, and stays true" (
+  fleet: SmallFleet,
+  crash_times: [u8?; 12],
+  loss: Percent,
+  players: u8,
+  seed: Int,
+) {
+  ids: List<ServerId> = List.filled_by(fleet, id => id)
+  crashes = ids.filter_map(id => Crash { server: id, at: 1ms * Int(try crash_times[id]) })
+  world = World.make_up(fleet, players % 50, seed)
+  fates = play(world, Faults { crashes, loss }, seed)
+  for fate in fates {
+    :answered(original, _) = fate else continue
+    lacked = ids.filter(id => crash_times[id] is not none and not original.covered.has(id))
+    restored = restore(original, fates)
+    expect restored.from_backup == lacked
+    expect restored.answer.covered.list() == (original.covered.list() + lacked).sorted()
+    expect_truthful(restored.answer.value, world)
+  }
+}
