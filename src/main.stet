@@ -32,6 +32,7 @@ data Options {
   board: LeaderCount = 0,            // list this many leaders and their servers, up to --leaders
   crash: List<Outage>,               // crash these servers, as in 3, 3@50ms or 8-15@120ms
   crashes: Size = 0,                 // crash this many at random, on top of the named ones
+  restore: Bool,                     // add the crashed servers' backups to each answer at the end
   loss: Percent = 0,                 // the percentage of messages that are lost
   duplicates: Percent = 0,           // the percentage of messages that arrive twice
   delay: Delay = 40ms,               // the longest that a message takes
@@ -106,7 +107,7 @@ fn simulate_fleet(options: Options) -> Text {
     if options.trace { Console.print(report.trace_line(at, id, sighting)) }
   })
 
-  report.overview(outcome) + report.answers(outcome, made_up, options.questions())
+  report.overview(outcome) + report.answers(outcome, made_up, options.questions(), options.restore)
 }
 
 // Of a number that's too long for an Int, cli only says that it's out of range, and not what the

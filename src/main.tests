@@ -174,7 +174,16 @@ test "the last answer isn't that of a server which went on to crash" with scenar
 
 test "every named crash happens, and random ones are added over a time that follows --delay" {
   named: List<Outage> = [Outage { first: 0, last: 1, at: 1s }, Outage { first: 5, last: 5, at: 0s }]
-  options = Options { score: [], prize: [], crash: named, crashes: 20, delay: 1h, trace: false }
+  options = Options {
+    score: [],
+    prize: [],
+    crash: named,
+    crashes: 20,
+    restore: false,
+    delay: 1h,
+    trace: false,
+  }
+
   var rng = random.new(1)
   chosen = options.faults(edit rng).crashes
   expect chosen.size == 23
@@ -402,6 +411,197 @@ test "--board may be as large as --leaders, and no larger" with scenarios {
     expect refusal("--leaders 10 --board 11").contains("--board is more than --leaders")
     most = Int.max_value()
     expect printed("--leaders {most} --board {most}") == printed("--leaders 100 --board 100")
+  })
+}
+
+test "a restored server's players count in the ranks and prizes" with scenarios {
+  with_tool(() => {
+    fleet = "--servers 8 --players 400 --crash 5"
+    result = run_command("{fleet} --score 250000 --prize 10% --prize 400 --restore")
+    expect result.exit_code == 0
+    expect result.stdout == """
+      Messages: 111 sent, 0 lost, 0 duplicated
+      Crashed: server 5
+      The last answer was ready after 784ms.
+
+      Answer from servers 0-4, 6-7
+        Covers servers 0-7: 400 players in 400 ranges
+        From backup: server 5
+
+          Score  Rank  Percentile  True rank
+        250,000    19       95.50         19
+
+          Prize  Places  Cutoff score  True cutoff
+        top 10%      40       182,799      182,799
+        top 400     400        10,309       10,309
+
+      """
+  })
+}
+
+test "a restored server's players are on the board" with scenarios {
+  with_tool(() => {
+    result = run_command("--servers 8 --players 800 --crash 0 --leaders 10 --board 3 --restore")
+    expect result.exit_code == 0
+    expect result.stdout == """
+      Messages: 108 sent, 0 lost, 0 duplicated
+      Crashed: server 0
+      The last answer was ready after 729ms.
+
+      Answer from servers 1-7
+        Covers servers 0-7: 800 players in 799 ranges, with 10 leaders
+        From backup: server 0
+
+        Rank    Score  Server
+           1  481,411       0
+           2  466,632       6
+           3  438,743       0
+
+      """
+  })
+}
+
+test "several restored servers are listed as elsewhere" with scenarios {
+  with_tool(() => {
+    fleet = "--servers 11 --players 1000 --seed 7 --crash 0-2 --crash 6 --duplicates 20"
+    result = run_command("{fleet} --leaders 5 --board 5 --score 100000 --prize 1% --restore")
+    expect result.exit_code == 0
+    expect result.stdout == """
+      Messages: 249 sent, 0 lost, 51 duplicated
+      Crashed: servers 0-2, 6
+      The last answer was ready after 1.923s.
+
+      Answer from servers 3-5, 7-10
+        Covers servers 0-10: 1,000 players in 999 ranges, with 5 leaders
+        From backup: servers 0-2, 6
+
+          Score  Rank  Percentile  True rank
+        100,000   498       50.30        498
+
+         Prize  Places  Cutoff score  True cutoff
+        top 1%      10       443,475      443,475
+
+        Rank    Score  Server
+           1  802,435       7
+           2  627,101       9
+           3  620,311       6
+           4  571,070       9
+           5  532,889       0
+
+      """
+  })
+}
+
+test "a restored answer is compressed to fit --ranges" with scenarios {
+  with_tool(() => {
+    result = run_command("--servers 2 --players 200000 --crash 1 --restore")
+    expect result.exit_code == 0
+    expect result.stdout == """
+      Messages: 6 sent, 0 lost, 0 duplicated
+      Crashed: server 1
+      The last answer was ready after 600ms.
+
+      Answer from server 0
+        Covers servers 0-1: 200,000 players in 1,755 ranges
+        From backup: server 1
+
+          Score                Rank      Percentile  True rank
+        500,000        733 to 1,221  99.39 to 99.64      1,221
+        250,000    16,615 to 17,648  91.17 to 91.70     17,577
+        100,000  111,297 to 112,272  43.86 to 44.36    111,923
+         25,000  197,739 to 198,948    0.52 to 1.14    198,551
+
+          Prize   Places        Cutoff score  True cutoff
+         top 1%    2,000  437,500 to 468,749      448,970
+        top 10%   20,000  237,304 to 242,186      239,029
+        top 50%  100,000  109,375 to 110,350      109,672
+
+      """
+  })
+}
+
+test "a server that stayed up isn't restored, even if an answer leaves it out" with scenarios {
+  with_tool(() => {
+    fleet = "--servers 3 --players 30 --crash 2 --loss 100 --tries 1"
+    result = run_command("{fleet} --prize 50% --restore")
+    expect result.exit_code == 0
+    expect result.stdout == """
+      Messages: 4 sent, 4 lost, 0 duplicated
+      Crashed: server 2
+      The last answer was ready after 200ms.
+
+      Answer from server 0
+        Covers servers 0, 2: 20 players in 20 ranges
+        From backup: server 2
+        Leaves out server 1
+
+          Prize  Places  Cutoff score  True cutoff
+        top 50%      10       122,414      122,414
+
+      Answer from server 1
+        Covers servers 1-2: 20 players in 20 ranges
+        From backup: server 2
+        Leaves out server 0
+
+          Prize  Places  Cutoff score  True cutoff
+        top 50%      10       142,435      142,435
+
+      """
+  })
+}
+
+test "the trace shows an answer as it was before it was restored" with scenarios {
+  with_tool(() => {
+    result = run_command("--servers 2 --players 10 --crash 0 --trace --prize 1 --restore")
+    expect result.exit_code == 0
+    expect result.stdout == """
+           0ms  server 0 crashes
+         600ms  server 1 in round 1 has nobody left to ask, and moves on
+         600ms  server 1 has its answer, which covers 1 server
+      Messages: 6 sent, 0 lost, 0 duplicated
+      Crashed: server 0
+      The last answer was ready after 600ms.
+
+      Answer from server 1
+        Covers servers 0-1: 10 players in 10 ranges
+        From backup: server 0
+
+        Prize  Places  Cutoff score  True cutoff
+        top 1       1       176,679      176,679
+
+      """
+  })
+}
+
+test "with no crashes there's nothing to restore" with scenarios {
+  with_tool(() => {
+    result = run_command("--servers 4 --players 100 --score 100000 --restore")
+    expect result.exit_code == 0
+    expect result.stdout == """
+      Messages: 18 sent, 0 lost, 0 duplicated
+      Crashed: none
+      The last answer was ready after 127ms.
+
+      Answer from servers 0-3
+        Covers servers 0-3: 100 players in 100 ranges
+
+          Score  Rank  Percentile  True rank
+        100,000    61       40.00         61
+
+      """
+  })
+}
+
+test "backups give no answer if every server crashes" with scenarios {
+  with_tool(() => {
+    result = run_command("--servers 4 --players 100 --crash 0-3 --score 100000 --restore")
+    expect result.exit_code == 0
+    expect result.stdout == """
+      Messages: 0 sent, 0 lost, 0 duplicated
+      Crashed: servers 0-3
+      No server is left to answer.
+
+      """
   })
 }
 

@@ -1,5 +1,6 @@
 // Puts a run's outcome into words.
 import unicode
+import ./backups
 import ./digest { Bounds, Score }
 import ./leaders { LeaderCount, Leaders }
 import ./network { Fate, Outcome, Sighting }
@@ -35,7 +36,7 @@ pub fn overview(outcome: Outcome) -> Text {
   text + "The last answer was ready after {last}.\n"
 }
 
-data Group { holders: List<ServerId>, answer: Frozen<Summary> }
+data Group { holders: List<ServerId>, answer: Frozen<Summary>, from_backup: List<ServerId> = [] }
 
 pub spec fn is_outcome_of(outcome: Outcome, world: World) -> Bool {
   every fate in outcome.fates {
@@ -43,13 +44,10 @@ pub spec fn is_outcome_of(outcome: Outcome, world: World) -> Bool {
   }
 }
 
-// Gives each different answer once, with the most complete first. Servers that cover the same
-// servers made the same merges, so their answers are the same.
+// Gives each different answer of the run once. Servers that cover the same servers made the same
+// merges, so their answers are the same.
 fn groups(fates: [Fate]) -> List<Group> {
   claim every group in result { is_answer_in(fates, group.answer.value) }
-  claim every at in 1..result.size {
-    result[at - 1].answer.covered.count() >= result[at].answer.covered.count()
-  }
 
   var by_coverage = Map<List<u64>, Group>()
   for id, fate in fates {
@@ -59,7 +57,24 @@ fn groups(fates: [Fate]) -> List<Group> {
     by_coverage.get_or_insert(answer.covered.key(), Group { holders: [], answer }).holders.push(id)
   }
 
-  by_coverage.values().sorted_by(group => -group.answer.covered.count())
+  by_coverage.values()
+}
+
+// The answers to print, with the most complete first. They're grouped before they're restored,
+// since different answers can come to cover the same servers, with different backups and bounds.
+fn final_groups(fates: [Fate], restore: Bool) -> List<Group> {
+  claim every at in 1..result.size {
+    result[at - 1].answer.covered.count() >= result[at].answer.covered.count()
+  }
+
+  var found = groups(fates)
+  if restore { found = found.map(group => group.restored(fates)) }
+  found.sorted_by(group => -group.answer.covered.count())
+}
+
+fn Group.restored(self, fates: [Fate]) -> Group {
+  backups.Restored { answer, from_backup } = backups.restore(@answer, fates)
+  Group { holders: @holders, answer, from_backup }
 }
 
 spec fn is_answer_in(fates: [Fate], summary: Summary) -> Bool {
@@ -68,13 +83,18 @@ spec fn is_answer_in(fates: [Fate], summary: Summary) -> Bool {
   }
 }
 
-pub fn answers(outcome: Outcome, world: World, questions: Questions) -> Text {
+pub fn answers(
+  outcome: Outcome,
+  world: World,
+  questions: Questions,
+  restore: Bool = false,
+) -> Text {
   proved require is_outcome_of(outcome, world)
 
   var text = ""
-  for group in groups(outcome.fates) {
+  for group in final_groups(outcome.fates, restore) {
     text.add("\nAnswer from {servers(group.holders)}\n")
-    text.add(coverage(group.answer.value, outcome.fates.size))
+    text.add(coverage(group.answer.value, group.from_backup, outcome.fates.size))
     text.add(rank_table(group.answer.value, world, questions.scores))
     text.add(prize_table(group.answer.value, world, questions.prizes))
     text.add(board(group.answer.leaders.first(questions.board)))
@@ -83,13 +103,14 @@ pub fn answers(outcome: Outcome, world: World, questions: Questions) -> Text {
   text
 }
 
-fn coverage(answer: Summary, fleet: Size) -> Text {
+fn coverage(answer: Summary, from_backup: [ServerId], fleet: Size) -> Text {
   players = answer.digest.players.with_noun("player", "players")
   ranges = answer.digest.range_count().with_noun("range", "ranges")
   missing = answer.covered.complement(fleet).list()
   held = answer.leaders.best.size.with_noun("leader", "leaders")
   with_leaders = if answer.leaders.limit > 0 { ", with {held}" } else { "" }
-  text = "  Covers {servers(answer.covered.list())}: {players} in {ranges}{with_leaders}\n"
+  var text = "  Covers {servers(answer.covered.list())}: {players} in {ranges}{with_leaders}\n"
+  if not from_backup.is_empty() { text.add("  From backup: {servers(from_backup)}\n") }
   if missing.is_empty() { text } else { text + "  Leaves out {servers(missing)}\n" }
 }
 
