@@ -605,6 +605,81 @@ test "backups give no answer if every server crashes" with scenarios {
   })
 }
 
+test "answers that cover the same servers stay apart if their backups differ" with scenarios {
+  with_tool(() => {
+    fleet = "--servers 4 --players 400 --ranges 40 --crash 3@1s --loss 30 --tries 2 --seed 4"
+    expect run_command("{fleet} --score 100000 --restore").stdout.cut_text("\n\n").1 == """
+      Answer from servers 0, 2
+        Covers servers 0-3: 400 players in 38 ranges
+        From backup: server 3
+
+          Score        Rank      Percentile  True rank
+        100,000  110 to 184  54.25 to 72.75        154
+
+      Answer from server 1
+        Covers servers 0-3: 400 players in 37 ranges
+
+          Score        Rank      Percentile  True rank
+        100,000  106 to 186  53.75 to 73.75        154
+
+      """
+  })
+}
+
+test "the answer that covers the most servers once it's restored comes first" with scenarios {
+  (flag, order) = each(("", [0, 2, 1]), ("--restore", [2, 0, 1]))
+  with_tool(() => {
+    fleet = "--servers 5 --players 0 --crash 3-4@1h --loss 50 --tries 1 --seed 11"
+    text = run_command("{fleet} {flag}").stdout
+    expect text.lines().flat_map(line => servers_after(line, "Answer from")) == order
+  })
+}
+
+// Reads a list from the report, such as that in "Covers servers 0-2, 5: ". It's empty if the label
+// isn't there.
+fn servers_after(text: Str, label: Str) -> List<Int> {
+  rest = text.cut_text("{label} server").1 else return []
+  var ids = List<Int>()
+  for run in rest.cut('\n').0.cut(':').0.trim_prefix("s").split(',') {
+    ends = run.trim().split('-').map(end => end.to_int() else panic("a server is a number"))
+    for id in ends[0]..=ends[ends.size - 1] { ids.push(id) }
+  }
+
+  ids
+}
+
+// The lines that say what this server's answer covers. They're empty if it gives no answer.
+fn heading_of(text: Str, id: Int) -> Text {
+  text.split_text("\n\n").first_where(part => servers_after(part, "Answer from").has(id)) else ""
+}
+
+test "--restore adds the crashed servers to each survivor's answer, and leaves the run alone" (
+  others: Small,
+  count: Small,
+  time: Small,
+  loss: Percent,
+  seed: Int,
+) with scenarios {
+  ids = List.filled_by(others + 1, id => id)
+  faults = "--crash 0@{time * 20}ms --crashes {count % ids.size} --loss {loss} --seed {seed}"
+  with_tool(() => {
+    command = "--servers {ids.size} --players 0 --tries 2 {faults} --trace"
+    without = run_command(command).stdout
+    text = run_command("{command} --restore").stdout
+    expect text.cut_text("Answer from").0 == without.cut_text("Answer from").0
+    crashed = servers_after(text, "Crashed:")
+    expect crashed.size == 1 + count % ids.size and crashed.all(id => heading_of(text, id) == "")
+    for survivor in ids.filter(id => not crashed.has(id)) {
+      had = servers_after(heading_of(without, survivor), "Covers")
+      covered = ids.filter(id => had.has(id) or crashed.has(id))
+      heading = heading_of(text, survivor)
+      expect servers_after(heading, "Covers") == covered
+      expect servers_after(heading, "From backup:") == crashed.filter(id => not had.has(id))
+      expect servers_after(heading, "Leaves out") == ids.filter(id => not covered.has(id))
+    }
+  })
+}
+
 test "an option that's out of range is refused" with scenarios {
   (option, value) = each(
     ("--servers", "0"),
