@@ -1,4 +1,5 @@
 // Puts a run's outcome into words.
+import parallel
 import unicode
 import ./backups
 import ./digest { Bounds, Score }
@@ -68,7 +69,7 @@ fn final_groups(fates: [Fate], restore: Bool) -> List<Group> {
   }
 
   var found = groups(fates)
-  if restore { found = found.map(group => group.restored(fates)) }
+  if restore { found = parallel.map(found, group => group.restored(fates)) }
   found.sorted_by(group => -group.answer.covered.count())
 }
 
