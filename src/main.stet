@@ -99,6 +99,18 @@ fn simulate_fleet(options: Options) -> Text {
       and fleet * (min(options.ranges, players) + min(options.leaders, players)) <= 4_096_000
   }
 
+  // With --restore, no answer that's reported leaves out a server that was made to crash.
+  claim before report.coverage(answer, _, _) {
+    any network.run(_, _, chosen, _, _) returned _ {
+      every crash in chosen.crashes { not options.restore or answer.covered.has(crash.server) }
+    }
+  }
+
+  // Restored or not, each answer has the limits that were asked for.
+  claim before report.coverage(answer, _, _) {
+    answer.digest.limit == options.ranges and answer.leaders.limit == options.leaders
+  }
+
   made_up = World.make_up(options.servers, options.players, options.seed)
   var rng = random.stream(options.seed, 1)
   faults = options.faults(edit rng)

@@ -281,6 +281,11 @@ pub fn run(
     }
   }
 
+  // A backup has its own server's players and no others, whenever that server crashed.
+  claim every id, fate in result.fates {
+    if fate is :crashed(backup, _) { backup.is_first_of(id, origin_of(summaries)) }
+  }
+
   // Each server that's meant to crash does, at the earliest of its times, and no other server does.
   claim every crash in faults.crashes {
     result.fates[crash.server] is :crashed(_, at) and at <= crash.at

@@ -1,12 +1,12 @@
 // Puts a run's outcome into words.
 import parallel
 import unicode
-import ./backups
+import ./backups { has_backups_from, has_own_backups, is_restored }
 import ./digest { Bounds, Score }
 import ./leaders { LeaderCount, Leaders }
 import ./network { Fate, Outcome, Sighting }
 import ./standing { Prize, percent_text, percentile }
-import ./summary { ServerId, Summary }
+import ./summary { Origin, ServerId, Summary }
 import ./world { World, counts_listed_servers }
 
 pub data Questions { scores: List<Score>, prizes: List<Prize>, board: LeaderCount = 0 }
@@ -40,8 +40,12 @@ pub fn overview(outcome: Outcome) -> Text {
 data Group { holders: List<ServerId>, answer: Frozen<Summary>, from_backup: List<ServerId> = [] }
 
 pub spec fn is_outcome_of(outcome: Outcome, world: World) -> Bool {
-  every fate in outcome.fates {
-    if fate is :answered(answer, _) { world.is_origin_of(answer.value) }
+  has_own_backups(outcome.fates) and any origin: Origin {
+    origin.scores == world.scores
+      and has_backups_from(outcome.fates, origin)
+      and every fate in outcome.fates {
+        if fate is :answered(answer, _) { answer.comes_from(origin) }
+      }
   }
 }
 
@@ -49,6 +53,7 @@ pub spec fn is_outcome_of(outcome: Outcome, world: World) -> Bool {
 // merges, so their answers are the same.
 fn groups(fates: [Fate]) -> List<Group> {
   claim every group in result { is_answer_in(fates, group.answer.value) }
+  claim every group in result { group.from_backup.is_empty() }
 
   var by_coverage = Map<List<u64>, Group>()
   for id, fate in fates {
@@ -64,6 +69,18 @@ fn groups(fates: [Fate]) -> List<Group> {
 // The answers to print, with the most complete first. They're grouped before they're restored,
 // since different answers can come to cover the same servers, with different backups and bounds.
 fn final_groups(fates: [Fate], restore: Bool) -> List<Group> {
+  proved require has_own_backups(fates)
+  claim every group in result {
+    if restore {
+      any fate in fates {
+        fate is :answered(original, _)
+          and is_restored(group.answer.value, group.from_backup, original.value, fates)
+      }
+    } else {
+      is_answer_in(fates, group.answer.value) and group.from_backup.is_empty()
+    }
+  }
+
   claim every at in 1..result.size {
     result[at - 1].answer.covered.count() >= result[at].answer.covered.count()
   }
@@ -74,6 +91,9 @@ fn final_groups(fates: [Fate], restore: Bool) -> List<Group> {
 }
 
 fn Group.restored(self, fates: [Fate]) -> Group {
+  proved require has_own_backups(fates)
+  claim is_restored(result.answer.value, result.from_backup, @answer.value, fates)
+
   backups.Restored { answer, from_backup } = backups.restore(@answer, fates)
   Group { holders: @holders, answer, from_backup }
 }

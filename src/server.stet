@@ -134,7 +134,12 @@ pub fn Server.new(
 }
 
 // The summary of its own players, as it was before the rounds began.
-pub fn Server.backup(self) -> Frozen<Summary> { @summaries[0] }
+pub fn Server.backup(self) -> Frozen<Summary> {
+  claim result.is_first_of(@id, @setting.origin)
+
+  proof rounds.groups_double(@id, @setting.fleet, 0)
+  @summaries[0]
+}
 
 // Returns none until every round is over.
 pub fn Server.answer(self) -> Frozen<Summary>? {
