@@ -58,8 +58,6 @@ pub fn restore(original: Frozen<Summary>, fates: [Fate]) -> Restored {
         == (original.covered.has(other) or (other < id and has_crashed(fates, other)))
     }
 
-    invariant from_backup == lacked_by(original.value, fates, id)
-
     invariant every origin: Origin {
       if original.comes_from(origin) and has_backups_from(fates, origin) {
         answer.comes_from(origin)

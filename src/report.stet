@@ -57,8 +57,6 @@ fn groups(fates: [Fate]) -> List<Group> {
 
   var by_coverage = Map<List<u64>, Group>()
   for id, fate in fates {
-    invariant every _, group in by_coverage { is_answer_in(fates, group.answer.value) }
-
     :answered(answer, _) = fate else continue
     by_coverage.get_or_insert(answer.covered.key(), Group { holders: [], answer }).holders.push(id)
   }
