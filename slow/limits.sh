@@ -17,6 +17,14 @@ check_board() {
   [ "$(echo "$report" | grep -c '^ *[0-9]')" = "$4" ]
 }
 
+# Checks that with those four sizes, the only survivor gets every other server back from backup.
+check_restore() {
+  report=$("$PROGRAM" --servers "$1" --players "$(echo "$2" | tr -d ,)" --ranges "$3" \
+    --leaders "$4" --crash "1-$(($1 - 1))" --restore)
+  echo "$report" | grep "Covers servers 0-$(($1 - 1)): $2 players"
+  echo "$report" | grep -x "  From backup: servers 1-$(($1 - 1))"
+}
+
 check_run 64 200,000,000 64000
 check_run 2048 2,000,000 2000
 check_run 4096 1,000 9223372036854775807
@@ -24,3 +32,4 @@ check_run 4096 200,000,000 1000
 check_board 2 200,000,000 1 2047999
 check_board 64 200,000,000 2000 62000
 check_board 4096 2,000,000 1 999
+check_restore 4096 200,000,000 500 500

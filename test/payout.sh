@@ -31,6 +31,23 @@ Answer from servers 0-63
      3  999,585      49
 END
 
+# The best player's server is down from the start, and its backup puts them back on the board.
+"$PROGRAM" --leaders 10 --board 3 --crash 54 --restore > restored
+diff - restored << 'END'
+Messages: 1,482 sent, 0 lost, 0 duplicated
+Crashed: server 54
+The last answer was ready after 913ms.
+
+Answer from servers 0-53, 55-63
+  Covers servers 0-63: 2,000,000 players in 1,736 ranges, with 10 leaders
+  From backup: server 54
+
+  Rank    Score  Server
+     1  999,986      54
+     2  999,843      21
+     3  999,585      49
+END
+
 "$PROGRAM" --servers 8 --players 400000 --seed 299 --leaders 10 --board 4 > tie
 diff - tie << 'END'
 Messages: 50 sent, 0 lost, 0 duplicated
