@@ -74,6 +74,33 @@ tie, a line such as "Tied with the last: 2 more players" follows it. Raise both 
 to see their servers. A board has only the servers that its answer covers, so look for a "Leaves out"
 line before you pay.
 
+## Restoring crashed servers
+Every server backs up the summary of its own players before the rounds begin, even one that's down
+from the start. With `--restore`, once the run is over, each survivor adds the backups of the crashed
+servers that its answer doesn't cover yet, lowest number first. Their players then count like any
+others. Without the flag, this board would miss the world's best player:
+
+    $ tmp/main --leaders 10 --board 3 --crash 54 --restore
+    Messages: 1,482 sent, 0 lost, 0 duplicated
+    Crashed: server 54
+    The last answer was ready after 913ms.
+
+    Answer from servers 0-53, 55-63
+      Covers servers 0-63: 2,000,000 players in 1,736 ranges, with 10 leaders
+      From backup: server 54
+
+      Rank    Score  Server
+         1  999,986      54
+         2  999,843      21
+         3  999,585      49
+
+- "From backup" names the backups that the answer used, and is left out if there are none. Two
+  answers may cover the same servers with different backups, and are then printed apart.
+- A server that stayed up isn't restored, so still look for a "Leaves out" line before you pay.
+- A crashed server still gives no answer, so there's none if they all crash.
+- Restoring sends no messages and takes no simulated time. The trace and the lines above the first
+  answer stay as they are.
+
 ## Limits
 One process holds every server's scores and summaries, so the command refuses a run unless:
 - `--servers` is at most 4,096.
@@ -106,6 +133,17 @@ These have leaders, and a board of them all. Each but the first is at the third 
 | 1 | 200,000,000 | 1 | 4,095,999 | 3.2 GB | 31 s |
 | 64 | 200,000,000 | 2,000 | 62,000 | 2.5 GB | 19 s |
 | 4,096 | 200,000,000 | 500 | 500 | 4.0 GB | 51 s |
+
+`--restore` costs one merge for each backup that each different answer uses. That's little unless
+many servers crash and faults also split the rest. The last run here makes 262,144 merges, and the
+limits allow 16 times as many.
+
+| Options | Answers | Peak memory | Time without `--restore` | Time with it |
+|-|-:|-:|-:|-:|
+| `--crash 54` | 1 | 0.1 GB | 0.8 s | 0.8 s |
+| `--servers 4096 --players 200000000 --ranges 1000 --crash 1-4095` | 1 | 2.0 GB | 46 s | 48 s |
+| `--servers 2048 --crashes 1024` | 551 | 4.7 GB | 31 s | 69 s |
+| `--servers 1024 --crashes 512 --loss 100 --tries 1` | 512 | 1.1 GB | 20 s | 166 s |
 
 ## What's proved
 **Summaries,** for any scores, merged in any order:
@@ -142,6 +180,11 @@ These have leaders, and a board of them all. Each but the first is at the third 
   Otherwise it may leave out live servers.
 - Each server that `--crash` names crashes at the earliest time that it was given, and exactly
   `--crashes` others crash.
+- Each crashed server leaves a backup of its own players, and no others. With `--restore`, no answer
+  leaves out a server that crashed.
+- A restored answer covers exactly the servers that it did before and those that crashed, and its
+  list of backups is exactly the servers that it gained. What's said above of an answer's scores,
+  size, bounds and leaders holds for a restored one too.
 - No scores are made up for a run that's over a limit, as the limits are checked whenever the options
   are read. They belong to the command: the rules for summaries and the network hold for any size.
 - The run is started with the given `--servers`, `--players`, `--ranges`, `--leaders`, `--tries`,
@@ -154,8 +197,8 @@ These have leaders, and a board of them all. Each but the first is at the third 
 - They don't cover a run that panics or runs out of memory. The indexes and arithmetic in rounds,
   server, agenda and network are proved safe, apart from counters. Those elsewhere are checked at
   run time, as is the simulated clock's limit of 36,000 years.
-- That a run ends is proved without `--trace`, whose printing can block. Making up the scores and
-  writing the report aren't proved to end.
+- That a run ends is proved without `--trace`, whose printing can block. Making up the scores,
+  restoring and writing the report aren't proved to end.
 
 ## What's only tested
 - Reading the options. That includes accepting every run that's within the limits and has enough
@@ -166,13 +209,15 @@ These have leaders, and a board of them all. Each but the first is at the third 
 - Exactly when a server retries, that it uses all of its tries before it turns to a substitute, and
   that it sends a summary that was asked for early as soon as it has it.
 - That servers with the same coverage have the same answer, and that the report prints each
-  different answer once, with the servers that hold it.
+  different answer once, with the servers that hold it. That goes for restored answers too.
 - That the time given for the last answer is when the last survivor finished.
 - The report's text: its tables, its lists of servers, and putting each number in the right place.
   That includes giving each answer a board of its own leaders, as long as `--board` asks for.
 - That `--leaders` leaves the ranges, messages, times, coverage and trace as they are without it.
+- That `--restore` merges the backups lowest number first, and leaves the trace and the lines above
+  the first answer as they are without it.
 - That the default run's error is about half a percent. The proved limit there is 4%.
-- That runs at the limits finish. `PROGRAM=tmp/main slow/limits.sh` takes about three minutes,
+- That runs at the limits finish. `PROGRAM=tmp/main slow/limits.sh` takes about four minutes,
   so it's run by hand.
 
 ## The code
@@ -185,5 +230,6 @@ These have leaders, and a board of them all. Each but the first is at the third 
 | standing | Percentiles and prizes |
 | world, crashes | The made-up scores and crashes |
 | agenda, network | The simulation. The claims about a whole run are on `network.run` |
+| backups | Restoring crashed servers to an answer |
 | report, main | The command |
 | setting, proofs/ | What the servers' and the network's proofs ask of each other, and the lemmas |
