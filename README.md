@@ -152,9 +152,9 @@ limits allow 16 times as many.
   server that it lists exactly once, and no other.
 - A score's true rank is within the bounds that a summary gives. So are its percentile, and the
   cutoff score for any number of prize places.
-- Rank bounds are at most 80 × players ÷ `--ranges` places apart, which promises nothing for 80
-  ranges or fewer. Each end of a cutoff range is off by at most that many places. Where players are
-  sparse, that can still be a wide range of scores.
+- Rank bounds are at most 80 × players ÷ `--ranges` places apart. That's 4% of the players by
+  default, and promises nothing for 80 ranges or fewer. Each end of a cutoff range is off by at most
+  that many places. Where players are sparse, that can still be a wide range of scores.
 - Percentile bounds are the rank bounds as a share of the players, rounded outward by under 0.01.
 - A prize's percentage becomes the fewest places that hold that share of the players.
 - A summary's leaders are exactly its best `--leaders` players, in order, or all of them if it has
@@ -169,36 +169,39 @@ limits allow 16 times as many.
   the bounds that it pairs them with.
 - Each answer's leaders are chosen from all the players of the servers that it lists, and no others.
   Each leader is on the server that's given for it.
-- Both halves of a group agree on each round, the search for substitutes can reach the whole of the
-  other half, and no server ever has to refuse a reply for overlapping.
-- A server that's told "busy" in its present round starts its count of tries again. If its search
-  had passed the busy server, it goes back.
-- Every run ends, and every server that stays up has an answer that covers itself. With R rounds,
-  that's within R × (`--delay` + 100ms × (R × `--tries` + 1)) of simulated time. That limit is 22.44s
-  by default, and most runs are far quicker.
+- In each round, two groups of servers swap summaries. A server can turn to anyone in the other
+  group as a substitute, and never gets a reply that would count a server twice.
+- A server that says it's busy, during the round in which it was asked, gets all of its tries again,
+  even if the asker had turned to substitutes.
+- The simulation always ends, and every server that stays up has an answer that covers itself.
+- By default the answers are ready within 22.44s of simulated time, and usually far sooner. The limit
+  is R × (`--delay` + 100ms × (R × `--tries` + 1)), where R is the number of rounds: log₂ of
+  `--servers`, rounded up.
 - If `--loss` is 0 and `--delay` is under 50ms, each answer covers every server that stays up.
   Otherwise it may leave out live servers.
 - Each server that `--crash` names crashes at the earliest time that it was given, and exactly
   `--crashes` others crash.
 - Each crashed server leaves a backup of its own players, and no others. With `--restore`, no answer
   leaves out a server that crashed.
-- A restored answer covers exactly the servers that it did before and those that crashed, and its
+- Restoring an answer keeps every server that it covered, and adds only those that crashed. Its
   list of backups is exactly the servers that it gained. What's said above of an answer's scores,
   size, bounds and leaders holds for a restored one too.
 - No scores are made up for a run that's over a limit, as the limits are checked whenever the options
-  are read. They belong to the command: the rules for summaries and the network hold for any size.
+  are read.
 - The run is started with the given `--servers`, `--players`, `--ranges`, `--leaders`, `--tries`,
   `--loss`, `--duplicates` and `--delay`. The report sorts its answers by how many servers they
   cover.
 
 **Where the proofs stop:**
-- They end at the report's numbers, and not at its text.
+- They end at each answer's numbers. That every answer is printed, and under the names of the
+  servers that gave it, is only tested, with or without `--restore`. So is the rest of the text.
 - They're about this simulated network, in which alarms ring on time and no message is forged.
-- They don't cover a run that panics or runs out of memory. The indexes and arithmetic in rounds,
-  server, agenda and network are proved safe, apart from counters. Those elsewhere are checked at
-  run time, as is the simulated clock's limit of 36,000 years.
-- That a run ends is proved without `--trace`, whose printing can block. Making up the scores,
-  restoring and writing the report aren't proved to end.
+- They don't cover a run that panics or runs out of memory. The servers' and the network's indexes
+  and arithmetic are proved safe, apart from counters. The rest are checked at run time, as is the
+  simulated clock's limit of 36,000 years.
+- They don't say how long the command takes, or that it ends. Only the simulation is proved to end,
+  and only without `--trace`, whose printing can block. Making up the scores, restoring and writing
+  the report aren't.
 
 ## What's only tested
 - Reading the options. That includes accepting every run that's within the limits and has enough
@@ -208,14 +211,15 @@ limits allow 16 times as many.
 - That the network really loses, repeats and delays messages as often as it's told to.
 - Exactly when a server retries, that it uses all of its tries before it turns to a substitute, and
   that it sends a summary that was asked for early as soon as it has it.
-- That servers with the same coverage have the same answer, and that the report prints each
-  different answer once, with the servers that hold it. That goes for restored answers too.
+- That servers with the same coverage before restoring have the same answer, and that the report
+  prints each different answer once, with the servers that hold it.
 - That the time given for the last answer is when the last survivor finished.
 - The report's text: its tables, its lists of servers, and putting each number in the right place.
-  That includes giving each answer a board of its own leaders, as long as `--board` asks for.
+  That includes taking a prize's percentage of the players that the answer covers, and giving each
+  answer a board of its own leaders, with as many rows as `--board` asks for.
 - That `--leaders` leaves the ranges, messages, times, coverage and trace as they are without it.
 - That `--restore` merges the backups lowest number first, and leaves the trace and the lines above
-  the first answer as they are without it.
+  the first answer as they are without it. Also that nothing is restored without the flag.
 - That the default run's error is about half a percent. The proved limit there is 4%.
 - That runs at the limits finish. `PROGRAM=tmp/main slow/limits.sh` takes about four minutes,
   so it's run by hand.
