@@ -33,6 +33,15 @@ check_time "--servers 4 --ranges 1000000" "$(scores 1000 1000 999000)"
 check_time "--servers 512 --delay 2s" "$(percents 100)"
 check_time "--servers 1024 --loss 100 --tries 1" ""
 
+# No part of a row may be slow, whether there's one large answer, many that each cover many servers,
+# or many that each cover a few.
+for fleet in "--servers 4 --players 400000 --ranges 400000" "--servers 256 --delay 2s" \
+  "--servers 128 --loss 100 --tries 1"; do
+  for extra in "--leaders 1000" "--crashes 2 --restore"; do
+    check_time "$fleet $extra" "$(percents 0.25 0.25 100) $(scores 0 2500 999999)"
+  done
+done
+
 check_report "1922093702 4920" --servers 2 --players 400000 --ranges 400000 $(percents 100)
 check_report "3421379427 37867" --servers 2 --players 400000 --ranges 400000 \
   $(scores 0 1250 998750) --score 999999
