@@ -60,6 +60,27 @@ test "a compressed digest fits, and still bounds every rank" (seed: Int, count: 
   }
 }
 
+// Lists each range's count, without the totals that the nodes keep.
+fn counts_in(root: Tree, range: Span) -> List<(Span, Size)> {
+  :node(count, lower, upper, _) = root else return []
+  [(range, count)] + counts_in(lower, range.lower_half()) + counts_in(upper, range.upper_half())
+}
+
+test "a rank's bounds are what all of the ranges add up to" (seed: Int, count: u8, room: u8) {
+  scores = lumpy_scores(seed, count / 4)
+  limit = Int(room) % 64 + 1
+  var digest = compressed(scores[..count / 8], limit).plus(compressed(scores[count / 8..], limit))
+  digest.compress()
+  counts = counts_in(digest.root, all_scores).filter(((_, held)) => held > 0)
+  edges =
+    counts.flat_map(((range, _)) => [range.start - 1, range.start, range.end - 2, range.end - 1])
+  for score in edges.filter_map(edge => Score.of(edge)) {
+    low = 1 + counts.sum(((range, held)) => if range.start > score { held } else { 0 })
+    high = 1 + counts.sum(((range, held)) => if range.end - 1 > score { held } else { 0 })
+    expect digest.rank(score) == Bounds { low, high }
+  }
+}
+
 test "500 ranges rank 5,000 players to within 3%" {
   scores = lumpy_scores(1, 5000)
   digest = compressed(scores, 500)

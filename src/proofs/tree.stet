@@ -6,7 +6,7 @@ pub proof fn doubt_is_small(tree: Tree, range: Span, levels: Int, cap: Int, mark
   claim maybe_above(tree, range, mark) - surely_above(tree, range, mark)
     <= if range.start <= mark < range.end - 1 { levels * cap } else { 0 }
 
-  if tree is :node(_, lower, upper) {
+  if tree is :node(_, lower, upper, _) {
     doubt_is_small(lower, range.lower_half(), max(levels - 1, 0), cap, mark)
     doubt_is_small(upper, range.upper_half(), max(levels - 1, 0), cap, mark)
   }
@@ -19,7 +19,7 @@ proof fn folded_is_small(tree: Tree, threshold: Int) {
   claim (threshold + 1) * (ranges(tree) - min(tree.own_count(), 1))
     <= 4 * total(tree) - 2 * tree.own_count()
 
-  if tree is :node(_, lower, upper) {
+  if tree is :node(_, lower, upper, _) {
     folded_is_small(lower, threshold)
     folded_is_small(upper, threshold)
   }
@@ -30,4 +30,21 @@ pub proof fn folded_fits(tree: Tree, limit: Int) {
   claim if is_folded(tree, 4 * total(tree) / limit) { ranges(tree) <= limit }
 
   if is_folded(tree, 4 * total(tree) / limit) { folded_is_small(tree, 4 * total(tree) / limit) }
+}
+
+// A range that the mark doesn't split has either all of its players above the mark, or none.
+proof fn one_side_is_certain(tree: Tree, range: Span, mark: Int) {
+  require is_well_formed(tree, range)
+  claim if range.start > mark {
+    surely_above(tree, range, mark) == total(tree) and maybe_above(tree, range, mark) == total(tree)
+  }
+
+  claim if range.end - 1 <= mark {
+    surely_above(tree, range, mark) == 0 and maybe_above(tree, range, mark) == 0
+  }
+
+  if tree is :node(_, lower, upper, _) {
+    one_side_is_certain(lower, range.lower_half(), mark)
+    one_side_is_certain(upper, range.upper_half(), mark)
+  }
 }
