@@ -7,7 +7,8 @@ import ./leaders { LeaderCount, Leaders }
 import ./network { Fate, Outcome, Sighting }
 import ./standing { Prize, percent_text, percentile }
 import ./summary { Origin, ServerId, Summary }
-import ./world { World, counts_listed_servers }
+import ./truth { Truth }
+import ./world { World, counts_listed_servers, lists_covered }
 
 pub data Questions { scores: List<Score>, prizes: List<Prize>, board: LeaderCount = 0 }
 
@@ -114,8 +115,7 @@ pub fn answers(
   for group in final_groups(outcome.fates, restore) {
     text.add("\nAnswer from {servers(group.holders)}\n")
     text.add(coverage(group.answer.value, group.from_backup, outcome.fates.size))
-    text.add(rank_table(group.answer.value, world, questions.scores))
-    text.add(prize_table(group.answer.value, world, questions.prizes))
+    text.add(tables(group.answer.value, world, questions))
     text.add(board(group.answer.leaders.first(questions.board)))
   }
 
@@ -133,41 +133,53 @@ fn coverage(answer: Summary, from_backup: [ServerId], fleet: Size) -> Text {
   if missing.is_empty() { text } else { text + "  Leaves out {servers(missing)}\n" }
 }
 
+fn tables(answer: Summary, world: World, questions: Questions) -> Text {
+  proved require world.is_origin_of(answer)
+
+  listed = answer.covered.list()
+  proof counts_listed_servers(world, answer, listed)
+  truth = Truth(world, listed, questions.scores.size, questions.prizes.size)
+  rank_table(answer, truth, questions.scores) + prize_table(answer, truth, questions.prizes)
+}
+
+// It's about each server that the answer covers and no other, in the world that the answer is from.
+spec fn is_truth_of(truth: Truth, answer: Summary) -> Bool {
+  truth.world.is_origin_of(answer) and lists_covered(truth.among, answer)
+}
+
 // What an answer says, beside the truth about the servers that it lists.
 type Estimate { bounds: Bounds, truth: Int }
   claim @bounds.low <= @truth <= @bounds.high
 
-fn estimate_rank(answer: Summary, world: World, score: Score) -> Estimate {
-  proved require world.is_origin_of(answer)
+fn estimate_rank(answer: Summary, truth: Truth, score: Score) -> Estimate {
+  proved require is_truth_of(truth, answer)
   claim result.bounds == answer.rank(score)
-  claim result.truth == 1 + world.players_above(answer.covered.list(), score)
+  claim result.truth == 1 + truth.world.players_above(truth.among, score)
 
-  proof counts_listed_servers(world, answer)
-  Estimate { bounds: answer.rank(score), truth: world.true_rank(answer.covered.list(), score) }
+  proof counts_listed_servers(truth.world, answer, truth.among)
+  Estimate { bounds: answer.rank(score), truth: truth.rank(score) }
 }
 
-fn estimate_cutoff(answer: Summary, world: World, places: Int) -> Estimate? {
-  proved require world.is_origin_of(answer)
+fn estimate_cutoff(answer: Summary, truth: Truth, places: Int) -> Estimate? {
+  proved require is_truth_of(truth, answer)
   claim result?.bounds == answer.cutoff(places)
   claim if result is some(cutoff) {
-    spec listed = answer.covered.list()
-    world.players_above(listed, cutoff.truth)
+    truth.world.players_above(truth.among, cutoff.truth)
       < places
-      <= world.players_above(listed, cutoff.truth - 1)
+      <= truth.world.players_above(truth.among, cutoff.truth - 1)
   }
 
   bounds = try answer.cutoff(places)
-  proof counts_listed_servers(world, answer)
-  truth = world.true_cutoff(answer.covered.list(), places)
-  Estimate { bounds, truth }
+  proof counts_listed_servers(truth.world, answer, truth.among)
+  Estimate { bounds, truth: truth.cutoff(places) }
 }
 
-fn rank_table(answer: Summary, world: World, scores: [Score]) -> Text {
-  proved require world.is_origin_of(answer)
+fn rank_table(answer: Summary, truth: Truth, scores: [Score]) -> Text {
+  proved require is_truth_of(truth, answer)
 
   var rows = List<List<Text>>()
   for score in scores {
-    rank = estimate_rank(answer, world, score)
+    rank = estimate_rank(answer, truth, score)
     rows.push([
       score.with_commas(),
       between(rank.bounds, place => place.with_commas()),
@@ -179,19 +191,19 @@ fn rank_table(answer: Summary, world: World, scores: [Score]) -> Text {
   tabulate(["Score", "Rank", "Percentile", "True rank"], rows)
 }
 
-fn prize_table(answer: Summary, world: World, prizes: [Prize]) -> Text {
-  proved require world.is_origin_of(answer)
+fn prize_table(answer: Summary, truth: Truth, prizes: [Prize]) -> Text {
+  proved require is_truth_of(truth, answer)
 
   var rows = List<List<Text>>()
   for prize in prizes {
     places = prize.places(answer.digest.players)
-    (bounds, truth) = match estimate_cutoff(answer, world, places) {
+    (bounds, exact) = match estimate_cutoff(answer, truth, places) {
       some(cutoff) =>
         (between(cutoff.bounds, score => score.with_commas()), cutoff.truth.with_commas())
       none => ("too few players", "-")
     }
 
-    rows.push(["top {prize}", places.with_commas(), bounds, truth])
+    rows.push(["top {prize}", places.with_commas(), bounds, exact])
   }
 
   tabulate(["Prize", "Places", "Cutoff score", "True cutoff"], rows)

@@ -81,17 +81,43 @@ fn higher_scores(rising: [Score], score: Score) -> Int {
   rising.size - first_higher
 }
 
-// The lowest score whose true rank is within `places`.
-pub fn World.true_cutoff(self, among: [ServerId], places: Int) -> Score {
+// The true rank of every score, from one pass over these servers' players.
+pub fn World.true_ranks(self, among: [ServerId]) -> List<Int> {
   proved require every id in among { id < @scores.size }
-  claim result == max_score or @players_above(among, result) < places
-  claim result == 0 or @players_above(among, result - 1) >= places
+  claim result.size == max_score + 1
+  claim every score, rank in result { rank == 1 + @players_above(among, score) }
 
-  var low = 0, high = max_score
-  while low < high {
-    middle = (low + high) / 2
-    if @true_rank(among, middle) <= places { high = middle } else { low = middle + 1 }
+  // Each item starts as the number of players who have that score.
+  var ranks = List.filled(max_score + 1, 0)
+  for at, id in among {
+    invariant every score, count in ranks { count == @players_at(among[..at], score) }
+
+    add_counts(edit ranks, @scores[id])
   }
 
-  low
+  var ahead = 0
+  for score in reverse 0..ranks.size {
+    invariant ahead == @players_above(among, score - 1)
+    invariant every lower in 0..score { ranks[lower] == @players_at(among, lower) }
+    invariant every done in score..ranks.size { ranks[done] == 1 + @players_above(among, done) }
+
+    tied = ranks[score]
+    ranks[score] = 1 + ahead
+    ahead += tied
+  }
+
+  ranks
+}
+
+spec fn World.players_at(self, among: [ServerId], score: Int) -> Int {
+  @players_above(among, score - 1) - @players_above(among, score)
+}
+
+fn add_counts(edit counts: [Int], scores: [Score]) {
+  proved require counts.size == max_score + 1
+  claim every mark, count in counts {
+    count == (old counts)[mark] + count_above(scores, mark - 1) - count_above(scores, mark)
+  }
+
+  for score in scores { counts[score] += 1 }
 }

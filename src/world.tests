@@ -1,3 +1,5 @@
+import ./truth { Truth }
+
 test "players are dealt evenly" {
   expect World.make_up(4, 10, 1).scores.map(own => own.size) == [3, 3, 2, 2]
   expect World.make_up(3, 1, 1).scores.map(own => own.size) == [1, 0, 0]
@@ -32,9 +34,23 @@ test "the truth is what one sorted list of those servers' scores says" (
   b: List<Score>,
 ) {
   world = World { scores: [a.sorted(), left_out.sorted(), b.sorted()] }
-  best_first = (a + b).sorted().reversed()
+  expect_truth(Truth(world, [0, 2], scores: 1, prizes: 1), a + b)
+}
+
+test "the truth is the same when there are so many questions that every score is ranked" {
+  a: List<Score> = each([0, 7, 7, 500_000], [])
+  b: List<Score> = [7, 8, max_score, max_score]
+  world = World { scores: [a, [0, 7, 9, max_score], b] }
+  expect_truth(Truth(world, [0, 2], scores: 1_000_000, prizes: 0), a + b)
+}
+
+fn expect_truth(truth: Truth, scores: [Score]) {
+  best_first = scores.sorted().reversed()
   for at, score in best_first {
-    expect world.true_rank([0, 2], score) == 1 + best_first.count(other => other > score)
-    expect world.true_cutoff([0, 2], at + 1) == score
+    for near in [score, max(score - 1, 0), min(score + 1, max_score)] {
+      expect truth.rank(near) == 1 + best_first.count(other => other > near)
+    }
+
+    expect truth.cutoff(at + 1) == score
   }
 }

@@ -1,10 +1,14 @@
 part of world
 
-// The scores that an answer stands for are exactly those of the servers that it lists.
-pub proof fn counts_listed_servers(world: World, answer: Summary) {
-  require world.is_origin_of(answer)
+// These are the servers that the answer covers, in rising order.
+pub spec fn lists_covered(listed: [ServerId], answer: Summary) -> Bool {
+  (every id: ServerId { listed.has(id) == answer.covered.has(id) })
+    and every at in 1..listed.size { listed[at - 1] < listed[at] }
+}
 
-  spec listed = answer.covered.list()
+// The scores that an answer stands for are exactly those of the servers that it lists.
+pub proof fn counts_listed_servers(world: World, answer: Summary, listed: [ServerId]) {
+  require world.is_origin_of(answer), lists_covered(listed, answer)
   claim every id in listed { id < world.scores.size }
   claim every mark: Int {
     count_above(answer.digest.scores, mark) == world.players_above(listed, mark)
