@@ -111,11 +111,14 @@ pub fn answers(
 ) -> Text {
   proved require is_outcome_of(outcome, world)
 
+  found = final_groups(outcome.fates, restore)
+  prove every group in found { world.is_origin_of(group.answer.value) }
+  all_tables = parallel.map(found, group => tables(group.answer.value, world, questions))
   var text = ""
-  for group in final_groups(outcome.fates, restore) {
+  for at, group in found {
     text.add("\nAnswer from {servers(group.holders)}\n")
     text.add(coverage(group.answer.value, group.from_backup, outcome.fates.size))
-    text.add(tables(group.answer.value, world, questions))
+    text.add(all_tables[at])
     text.add(board(group.answer.leaders.first(questions.board)))
   }
 
