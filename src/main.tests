@@ -221,6 +221,49 @@ test "--tries sets how long a silent server is waited for" with scenarios {
   })
 }
 
+test "a server can get 1,000 tries" with scenarios {
+  with_tool(() => {
+    result = run_command("--servers 2 --players 10 --crash 0 --tries 1000 --prize 1")
+    expect result.exit_code == 0
+    expect result.stdout == """
+      Messages: 1,000 sent, 0 lost, 0 duplicated
+      Crashed: server 0
+      The last answer was ready after 100s.
+
+      Answer from server 1
+        Covers server 1: 5 players in 5 ranges
+        Leaves out server 0
+
+        Prize  Places  Cutoff score  True cutoff
+        top 1       1       163,017      163,017
+
+      """
+  })
+}
+
+test "any other --tries than 1 to 1,000 is refused, and told that range" with scenarios {
+  arguments = each(
+    "--servers 2 --players 10 --tries 1001",
+    "--crash 5 --tries 1000000000",
+    "--tries 99999999999999999999",
+    "--tries -99999999999999999999",
+    "--tries 0",
+    "--tries 1.5",
+    "--tries forever",
+  )
+
+  with_tool(() => {
+    expect refusal(arguments) == "rank: --tries must be 1 to 1000 (see --help)\n"
+  })
+}
+
+test "--help gives the range of --tries" with scenarios {
+  with_tool(() => {
+    help = run_command("--help").stdout
+    expect help.lines().any(line => line.contains("--tries") and line.contains("(1 to 1000)"))
+  })
+}
+
 test "--delay can make messages too slow to be waited for" with scenarios {
   with_tool(() => {
     expect printed("--delay 1ms").contains("was ready after 4ms.")
