@@ -99,6 +99,9 @@ fn simulate_fleet(options: Options) -> Text {
       and fleet * (min(options.ranges, players) + min(options.leaders, players)) <= 4_096_000
   }
 
+  // Nor for one whose tries are out of range.
+  claim before World.make_up(_, _, _) { 1 <= options.tries <= 1000 }
+
   // With --restore, no answer that's reported leaves out a server that was made to crash.
   claim before report.coverage(answer, _, _) {
     any network.run(_, _, chosen, _, _) returned _ {

@@ -257,6 +257,14 @@ test "any other --tries than 1 to 1,000 is refused, and told that range" with sc
   })
 }
 
+test "a run is refused for its tries if and only if they're outside 1 to 1,000" (drawn: i128) {
+  faults = each("", "--crash 5", "--servers 1", "--servers 2048 --crashes 9 --loss 100 --restore")
+  for tries in [drawn, drawn % 2000, 0, 1, 1000, 1001] {
+    expected = if 1 <= tries <= 1000 { some(Int(tries)) } else { none }
+    expect accepted("{faults} --tries {tries}").map(options => Int(options.tries)) == expected
+  }
+}
+
 test "--help gives the range of --tries" with scenarios {
   with_tool(() => {
     help = run_command("--help").stdout
