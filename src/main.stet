@@ -7,7 +7,6 @@ import ./digest { Score, SizeLimit }
 import ./leaders { LeaderCount }
 import ./network { Delay, Faults, Percent }
 import ./report { Questions }
-import ./server { Tries }
 import ./standing { Prize }
 import ./summary { origin_of }
 import ./world { World }
@@ -18,8 +17,12 @@ const max_servers = 4096
 const max_players = 200_000_000
 const max_ranges_and_leaders = 4_096_000
 
+// Every try at a crashed server is simulated, so tries cost real time.
+const max_tries = 1000
+
 type ServerCount = Int where 1 <= it <= max_servers
 type PlayerCount = Int where 0 <= it <= max_players
+type TryCount = Int where 1 <= it <= max_tries
 
 // Simulates game servers that merge score summaries, and prints the standings that they can tell.
 data Options {
@@ -36,7 +39,7 @@ data Options {
   loss: Percent = 0,                 // the percentage of messages that are lost
   duplicates: Percent = 0,           // the percentage of messages that arrive twice
   delay: Delay = 40ms,               // the longest that a message takes
-  tries: Tries = 6,                  // how many requests, 100ms apart, a silent server gets
+  tries: TryCount = 6,               // how many requests, 100ms apart, a silent server gets
   seed: Int = 1,                     // the same seed gives the same scores and faults
   trace: Bool,                       // print what each server does as it happens
 }
@@ -126,12 +129,12 @@ fn simulate_fleet(options: Options) -> Text {
 }
 
 // Of a number that's too long for an Int, cli only says that it's out of range, and not what the
-// range is.
+// range is. Nor does it give the range for a value that isn't an integer, as in `--tries forever`.
 fn with_range(take problem: cli.Error) -> cli.Error {
-  if problem.reason is not :invalid { return problem }
-  match problem.name.unquoted() {
-    "--servers" => cli.invalid("rank", "--servers must be 1 to {max_servers}")
-    "--players" => cli.invalid("rank", "--players must be 0 to {max_players}")
+  match (problem.name.unquoted(), problem.reason) {
+    ("--servers", :invalid) => cli.invalid("rank", "--servers must be 1 to {max_servers}")
+    ("--players", :invalid) => cli.invalid("rank", "--players must be 0 to {max_players}")
+    ("--tries", :invalid | :bad_number) => cli.invalid("rank", "--tries must be 1 to {max_tries}")
     else => problem
   }
 }
