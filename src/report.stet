@@ -140,7 +140,6 @@ fn tables(answer: Summary, world: World, questions: Questions) -> Text {
   proved require world.is_origin_of(answer)
 
   listed = answer.covered.list()
-  proof counts_listed_servers(world, answer, listed)
   truth = Truth(world, listed, questions.scores.size, questions.prizes.size)
   rank_table(answer, truth, questions.scores) + prize_table(answer, truth, questions.prizes)
 }

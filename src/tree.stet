@@ -156,7 +156,6 @@ pub fn Tree.players_above(self, range: Span, mark: Int) -> Tally {
   claim cost.steps() <= 2 + levels(range.length())
 
   :node(count, lower, upper, in_upper) = self else return Tally { least: 0, most: 0 }
-  proof one_side_is_certain(self, range, mark)
   proof one_side_is_certain(lower, range.lower_half(), mark)
   proof one_side_is_certain(upper, range.upper_half(), mark)
   if range.end - 1 <= mark { return Tally { least: 0, most: 0 } }

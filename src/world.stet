@@ -95,6 +95,7 @@ pub fn World.true_ranks(self, among: [ServerId]) -> List<Int> {
     add_counts(edit ranks, @scores[id])
   }
 
+  // From the best score down, each count gives way to a rank.
   var ahead = 0
   for score in reverse 0..ranks.size {
     invariant ahead == @players_above(among, score - 1)

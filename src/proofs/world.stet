@@ -17,22 +17,14 @@ pub proof fn counts_listed_servers(world: World, answer: Summary, listed: [Serve
   claim answer.digest.players == world.players_above(listed, -1)
 
   spec counted = answer.sources.map(source => source.server)
-  prove every id: ServerId { counted.count_of(id) == listed.count_of(id) } by {
-    rising_has_no_repeats(listed, id)
-  }
+  prove every id: ServerId { counted.count_of(id) == listed.count_of(id) }
 
   prove is_permutation(counted, listed)
   prove every mark: Int {
     count_above(answer.digest.scores, mark) == world.players_above(listed, mark)
   } by {
     sources_add_up(world, answer.sources, mark)
-    permutation_sum(counted, listed, id => count_above(world.scores.get(id) else [], mark))
   }
-}
-
-proof fn rising_has_no_repeats(ids: [ServerId], id: ServerId) {
-  require every at in 1..ids.size { ids[at - 1] < ids[at] }
-  claim ids.count_of(id) <= 1
 }
 
 proof fn sources_add_up(world: World, sources: [summary.Source], mark: Int) {
