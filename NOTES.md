@@ -15,6 +15,8 @@ SPEC.md is a short brief, so these were decided here.
   response always beats the next retry. It may still repeat and reorder them, and servers may crash.
 - **When is a number too long for 64 bits?** Above 9,223,372,036,854,775,807, as the options are
   signed. Such a `--ranges`, `--leaders` or `--board` is a bad option, even for a few players.
+- **What if `--tries` is given twice?** Only the last counts, as with any option that takes one
+  value, so only the last has to be in range.
 
 ## Rules that must always hold
 1. My true rank among the covered servers is never outside the bounds that I'm shown.
@@ -37,6 +39,10 @@ SPEC.md is a short brief, so these were decided here.
 12. With `--restore`, no answer leaves out a server that crashed.
 13. Restoring never drops a server that an answer would have covered without it, and never adds one
     that stayed up.
+14. A run is refused for its tries if and only if they're outside 1 to 1,000, and before any scores
+    are made up.
+15. A further score or prize adds little to a run's time, however large the summaries are, and
+    changes no other number.
 
 ## Other rules
 - Scores are whole numbers from 0 to 999,999, and higher is better.
@@ -62,3 +68,5 @@ SPEC.md is a short brief, so these were decided here.
   cover equally many go by the lowest server that gives each.
 - The exit code is 0 even if every server crashes, 2 for a bad option, and 3 if the report couldn't
   be written. A bad option gets one line on standard error, and nothing on standard output.
+- `--help` may exit with 101 if it can't be written.
+- The refusal of a `--tries` value gives the range, even if the value isn't a whole number.

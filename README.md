@@ -35,10 +35,11 @@ Server 2 had passed its summary on before it crashed, so its players still count
 A q-digest's error is a share of all the players, about half a percent with the default 2,000
 ranges. So it's good for percentiles, and rough for the top few places unless you add `--leaders`.
 
-If an answer leaves out a server that didn't crash, raise `--tries`. Lost or slow messages can make a
-live server look silent, and a server doesn't go back for a half that it gave up on. Over seeds 0 to
-99, `--loss 20 --tries 12` and `--delay 500ms --tries 11` never left out a live server. The price is
-a longer wait for a crashed server, as each try takes 100ms.
+If an answer leaves out a server that didn't crash, raise `--tries`, which can be 1 to 1,000. Lost or
+slow messages can make a live server look silent, and a server doesn't go back for a half that it
+gave up on. Over seeds 0 to 99, `--loss 20 --tries 12` and `--delay 500ms --tries 11` never left out
+a live server. The price is a longer wait for a crashed server, as each try takes 100ms of simulated
+time. Tries also cost real time once a server has crashed (see Limits).
 
 ## Paying prizes
 `--leaders N` has every summary also carry its N best players, each a score and the server that it's
@@ -105,6 +106,7 @@ others. Without the flag, this board would miss the world's best player:
 One process holds every server's scores and summaries, so the command refuses a run unless:
 - `--servers` is at most 4,096.
 - `--players` is at most 200,000,000.
+- `--tries` is 1 to 1,000.
 - `--servers` × (min(`--ranges`, `--players`) + min(`--leaders`, `--players`)) is at most 4,096,000.
   So the default ranges allow 2,048 servers with no leaders, or 62,000 leaders on 64 servers.
 
@@ -122,7 +124,7 @@ faults. Faults that split the fleet into many different answers can make a run m
 | 64 | 200,000,000 | 64,000 | 3.8 GB | 26 s |
 | 4,096 | 200,000,000 | 1,000 | 5.2 GB | 51 s |
 
-These have leaders, and a board of them all. Each but the first is at the third limit.
+These have leaders, and a board of them all. Each but the first is at the last limit.
 
 | `--servers` | `--players` | `--ranges` | `--leaders` | Peak memory | Time |
 |-:|-:|-:|-:|-:|-:|
@@ -145,6 +147,22 @@ limits allow 16 times as many.
 | `--servers 2048 --crashes 1024` | 551 | 4.7 GB | 31 s | 69 s |
 | `--servers 1024 --crashes 512 --loss 100 --tries 1` | 512 | 1.1 GB | 20 s | 166 s |
 
+Tries cost real time once a server has crashed, as every one is simulated.
+`--servers 2048 --crash 5 --tries 1000 --score 5` took 43 seconds on a slower machine than these
+tables', though most of that is the size of the fleet. Many crashes cost far more:
+`--servers 512 --players 0 --crash 0-255 --score 5` takes 0.1 s, and 14 s with `--tries 1000`.
+
+`--delay` has no limit, and a long one on a large fleet can take minutes, even with no players.
+`--servers 4096 --players 0 --score 5` takes 0.2 s, and 274 s and 2.5 GB with `--delay 1m`.
+
+A long table of scores or prizes adds little. These have `--prize 1%` up to `--prize 100%`.
+
+| Options | Answers | Time with one question | Time with 100 prizes |
+|-|-:|-:|-:|
+| `--servers 4 --ranges 1000000` | 1 | 1.0 s | 1.0 s |
+| `--servers 512 --delay 2s` | 399 | 3.8 s | 4.6 s |
+| `--servers 1024 --loss 100 --tries 1` | 1,024 | 1.6 s | 1.8 s |
+
 ## What's proved
 **Summaries,** for any scores, merged in any order:
 - Compressing a digest keeps its total count exactly, always ends, and leaves it within its limit.
@@ -162,6 +180,8 @@ limits allow 16 times as many.
   rows, and their ranks are exact.
 - Every known player gets an exact rank, and every prize that ends among them gets an exact cutoff.
 - Leaders never widen the q-digest's bounds on a rank or a cutoff.
+- However large a summary is, it bounds a rank or a percentile in at most 100 steps, and a cutoff in
+  at most 1,000. A step is roughly one turn of a loop.
 
 **Runs,** for any fleet, with any crashes and any lost, repeated or late messages:
 - Each answer counts exactly the made-up scores of the servers that it lists, and fits `--ranges`.
@@ -186,8 +206,8 @@ limits allow 16 times as many.
 - Restoring an answer keeps every server that it covered, and adds only those that crashed. Its
   list of backups is exactly the servers that it gained. What's said above of an answer's scores,
   size, bounds and leaders holds for a restored one too.
-- No scores are made up for a run that's over a limit, as the limits are checked whenever the options
-  are read.
+- No scores are made up for a run that's over a limit, or whose `--tries` is outside 1 to 1,000, as
+  the limits are checked whenever the options are read.
 - The run is started with the given `--servers`, `--players`, `--ranges`, `--leaders`, `--tries`,
   `--loss`, `--duplicates` and `--delay`. The report sorts its answers by how many servers they
   cover.
@@ -221,6 +241,8 @@ limits allow 16 times as many.
 - That `--restore` merges the backups lowest number first, and leaves the trace and the lines above
   the first answer as they are without it. Also that nothing is restored without the flag.
 - That the default run's error is about half a percent. The proved limit there is 4%.
+- That a long table takes at most about twice as long as one question, with `--leaders` or
+  `--restore` too. The proved limits on steps leave out finding the truth and writing the rows.
 - That runs at the limits finish. `PROGRAM=tmp/main slow/limits.sh` takes about four minutes,
   so it's run by hand.
 
@@ -233,6 +255,7 @@ limits allow 16 times as many.
 | rounds, server | The rules that each server follows |
 | standing | Percentiles and prizes |
 | world, crashes | The made-up scores and crashes |
+| truth | The true ranks and cutoffs that are shown beside an answer |
 | agenda, network | The simulation. The claims about a whole run are on `network.run` |
 | backups | Restoring crashed servers to an answer |
 | report, main | The command |
