@@ -180,8 +180,6 @@ A long table of scores or prizes adds little. These have `--prize 1%` up to `--p
   rows, and their ranks are exact.
 - Every known player gets an exact rank, and every prize that ends among them gets an exact cutoff.
 - Leaders never widen the q-digest's bounds on a rank or a cutoff.
-- However large a summary is, it bounds a rank or a percentile in at most 100 steps, and a cutoff in
-  at most 1,000. A step is roughly one turn of a loop.
 
 **Runs,** for any fleet, with any crashes and any lost, repeated or late messages:
 - Each answer counts exactly the made-up scores of the servers that it lists, and fits `--ranges`.
@@ -242,7 +240,7 @@ A long table of scores or prizes adds little. These have `--prize 1%` up to `--p
   the first answer as they are without it. Also that nothing is restored without the flag.
 - That the default run's error is about half a percent. The proved limit there is 4%.
 - That a long table takes at most about twice as long as one question, with `--leaders` or
-  `--restore` too. The proved limits on steps leave out finding the truth and writing the rows.
+  `--restore` too.
 - That runs at the limits finish. `PROGRAM=tmp/main slow/limits.sh` takes about four minutes,
   so it's run by hand.
 

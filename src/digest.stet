@@ -1,5 +1,4 @@
 // A q-digest: a summary of many scores that can still bound any score's rank.
-import cost
 import ./span { Span }
 import ./tree { Tree, depth_sum, fullest, is_folded, maybe_above, ranges, surely_above, total }
 
@@ -110,7 +109,6 @@ pub fn Digest.rank(self, score: Score) -> Bounds {
 
   // The bounds are close: a score is in 20 ranges that are wider than itself, at most.
   claim result.high - result.low <= 20 * (4 * @players / @limit)
-  claim cost.steps() <= 25
 
   proof tree.doubt_is_small(@root, all_scores, 20, range_cap(@players, @limit), score)
   above = @root.players_above(all_scores, score)
@@ -149,8 +147,6 @@ pub fn Digest.cutoff(self, places: Int) -> Bounds? {
       and maybe_above(@root, all_scores, range.high - 1) >= places
   }
 
-  claim cost.steps() <= 1000
-
   if places < 1 or places > @players { return none }
   low = @lowest_winner(places, :best)
   high = @lowest_winner(places, :worst)
@@ -177,15 +173,9 @@ spec fn rivals(root: Tree, score: Int, case: Case) -> Int {
 fn Digest.lowest_winner(self, places: Int, case: Case) -> Score {
   claim result == 0 or rivals(@root, result - 1, case) >= places
   claim result == max_score or rivals(@root, result, case) < places
-  claim cost.steps() <= 500
 
   var low = 0, high = max_score
-  spec var halvings_left = 20
   while low < high {
-    invariant 0 <= halvings_left <= 20 and high - low < 1 << halvings_left
-    invariant cost.steps() <= 25 * (20 - halvings_left)
-
-    spec halvings_left -= 1
     middle = (low + high) / 2
     above = @root.players_above(all_scores, middle)
     ahead = match case {

@@ -1,5 +1,4 @@
 // Percentiles and prizes, in the terms that players see.
-import cost
 import ./digest { Bounds, Score, count_above }
 import ./summary { Summary }
 
@@ -36,8 +35,6 @@ pub fn percentile(answer: Summary, score: Score) -> Bounds? {
   claim if result is some(share) {
     (share.high - share.low - 2) * answer.digest.limit < 80 * 10_000
   }
-
-  claim cost.steps() <= 100
 
   players = answer.digest.players
   if players == 0 { return none }

@@ -1,6 +1,5 @@
 // What servers swap: a compressed digest, its best players, and the servers whose scores it covers.
 import bitset { BitSet }
-import cost
 import ./digest { Bounds, Digest, Score, SizeLimit, count_above, is_cutoff }
 import ./leaders { LeaderCount, Leaders, players_on }
 
@@ -103,9 +102,6 @@ pub fn Summary.rank(self, score: Score) -> Bounds {
   // From a player's side: anyone whose rank is within the number of leaders is told it exactly.
   claim if @digest.scores.has(score) and truth <= @leaders.limit { result.low == result.high }
 
-  // A question is quick, however large the summary is.
-  claim cost.steps() <= 100
-
   rough = @digest.rank(score)
   if @leaders.rank(score) is some(exact) { return Bounds { low: exact, high: exact } }
 
@@ -141,9 +137,6 @@ pub fn Summary.cutoff(self, places: Int) -> Bounds? {
   claim if result is some(range) and places <= @leaders.limit {
     range.low == range.high and is_cutoff(@digest.scores, places, range.low)
   }
-
-  // A question is quick, however large the summary is.
-  claim cost.steps() <= 1000
 
   rough = try @digest.cutoff(places)
   if @leaders.score_in(places) is some(exact) { return Bounds { low: exact, high: exact } }

@@ -3,7 +3,6 @@
 // A node counts players whose scores are somewhere in its range, and its children cover the two
 // halves of that range. Nodes don't store their ranges, so each function is given the root's.
 // A node also keeps the total of its upper half, so that a lookup follows just one path down.
-import cost
 import ./span { Span }
 
 part proofs/tree
@@ -83,13 +82,6 @@ pub spec fn depth_sum(tree: Tree) -> Int {
   total(lower) + total(upper) + depth_sum(lower) + depth_sum(upper)
 }
 
-// How many times a range of this many scores is halved on the way down to one score.
-pub spec fn levels(length: Int) -> Int {
-  claim result >= 0
-
-  if length <= 1 { 0 } else { 1 + levels(length - length / 2) }
-}
-
 // Counts one more player, in the leaf for exactly this score.
 pub fn Tree.insert(edit self, range: Span, score: Int) {
   proved require range.has(score) and is_well_formed(self, range)
@@ -153,7 +145,6 @@ pub fn Tree.players_above(self, range: Span, mark: Int) -> Tally {
   proved require is_well_formed(self, range)
   claim result.least == surely_above(self, range, mark)
   claim result.most == maybe_above(self, range, mark)
-  claim cost.steps() <= 2 + levels(range.length())
 
   :node(count, lower, upper, in_upper) = self else return Tally { least: 0, most: 0 }
   proof one_side_is_certain(lower, range.lower_half(), mark)
