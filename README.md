@@ -35,8 +35,8 @@ Server 2 had passed its summary on before it crashed, so its players still count
 A q-digest's error is a share of all the players, about half a percent with the default 2,000
 ranges. So it's good for percentiles, and rough for the top few places unless you add `--leaders`.
 
-If an answer leaves out a server that didn't crash, raise `--tries`, which can be 1 to 1,000. Lost or
-slow messages can make a live server look silent, and a server doesn't go back for a half that it
+If an answer leaves out a server that didn't crash, raise `--tries`, which can be 1 to 1,000. Lost
+or slow messages can make a live server look silent, and a server doesn't go back for a half that it
 gave up on. Over seeds 0 to 99, `--loss 20 --tries 12` and `--delay 500ms --tries 11` never left out
 a live server. The price is a longer wait for a crashed server, as each try takes 100ms of simulated
 time. Tries also cost real time once a server has crashed (see Limits).
