@@ -3,12 +3,13 @@ import parallel
 import unicode
 import ./backups { has_backups_from, has_own_backups, is_restored }
 import ./digest { Bounds, Score }
+import ./estimate { Estimate, is_truth_of }
 import ./leaders { LeaderCount, Leaders }
 import ./network { Fate, Outcome, Sighting }
 import ./standing { Prize, percent_text, percentile }
 import ./summary { Origin, ServerId, Summary }
 import ./truth { Truth }
-import ./world { World, counts_listed_servers, lists_covered }
+import ./world { World }
 
 pub data Questions { scores: List<Score>, prizes: List<Prize>, board: LeaderCount = 0 }
 
@@ -144,49 +145,17 @@ fn tables(answer: Summary, world: World, questions: Questions) -> Text {
   rank_table(answer, truth, questions.scores) + prize_table(answer, truth, questions.prizes)
 }
 
-// It's about each server that the answer covers and no other, in the world that the answer is from.
-spec fn is_truth_of(truth: Truth, answer: Summary) -> Bool {
-  truth.world.is_origin_of(answer) and lists_covered(truth.among, answer)
-}
-
-// What an answer says, beside the truth about the servers that it lists.
-type Estimate { bounds: Bounds, truth: Int }
-  claim @bounds.low <= @truth <= @bounds.high
-
-fn estimate_rank(answer: Summary, truth: Truth, score: Score) -> Estimate {
-  proved require is_truth_of(truth, answer)
-  claim result.bounds == answer.rank(score)
-  claim result.truth == 1 + truth.world.players_above(truth.among, score)
-
-  proof counts_listed_servers(truth.world, answer, truth.among)
-  Estimate { bounds: answer.rank(score), truth: truth.rank(score) }
-}
-
-fn estimate_cutoff(answer: Summary, truth: Truth, places: Int) -> Estimate? {
-  proved require is_truth_of(truth, answer)
-  claim result?.bounds == answer.cutoff(places)
-  claim if result is some(cutoff) {
-    truth.world.players_above(truth.among, cutoff.truth)
-      < places
-      <= truth.world.players_above(truth.among, cutoff.truth - 1)
-  }
-
-  bounds = try answer.cutoff(places)
-  proof counts_listed_servers(truth.world, answer, truth.among)
-  Estimate { bounds, truth: truth.cutoff(places) }
-}
-
 fn rank_table(answer: Summary, truth: Truth, scores: [Score]) -> Text {
   proved require is_truth_of(truth, answer)
 
   var rows = List<List<Text>>()
   for score in scores {
-    rank = estimate_rank(answer, truth, score)
+    rank = Estimate.of_rank(answer, truth, score)
     rows.push([
       score.with_commas(),
       between(rank.bounds, place => place.with_commas()),
       percentile(answer, score).map(share => between(share, percent_text)) else "-",
-      rank.truth.with_commas(),
+      rank.actual.with_commas(),
     ])
   }
 
@@ -199,9 +168,9 @@ fn prize_table(answer: Summary, truth: Truth, prizes: [Prize]) -> Text {
   var rows = List<List<Text>>()
   for prize in prizes {
     places = prize.places(answer.digest.players)
-    (bounds, exact) = match estimate_cutoff(answer, truth, places) {
+    (bounds, exact) = match Estimate.of_cutoff(answer, truth, places) {
       some(cutoff) =>
-        (between(cutoff.bounds, score => score.with_commas()), cutoff.truth.with_commas())
+        (between(cutoff.bounds, score => score.with_commas()), cutoff.actual.with_commas())
       none => ("too few players", "-")
     }
 
