@@ -2,7 +2,8 @@
 import ./network { Fate }
 import ./summary { Origin, ServerId, Summary }
 
-pub data Restored { answer: Frozen<Summary>, from_backup: List<ServerId> }
+// A summary that a run ends with, and the servers in it that came from their backups.
+pub data Answer { summary: Frozen<Summary>, from_backup: List<ServerId> = [] }
 
 pub spec fn has_crashed(fates: [Fate], id: Int) -> Bool { fates.get(id) is some(:crashed(_, _)) }
 
@@ -28,49 +29,44 @@ spec fn lacked_by(answer: Summary, fates: [Fate], end: Int) -> [Int] {
 
 // The answer covers what the original did, the crashed servers and no others. It names those that
 // it gained, and is still made from the fleet's own scores and limits.
-pub spec fn is_restored(
-  answer: Summary,
-  from_backup: [ServerId],
-  original: Summary,
-  fates: [Fate],
-) -> Bool {
+pub spec fn is_restored(answer: Answer, original: Summary, fates: [Fate]) -> Bool {
   (every id: ServerId {
-    answer.covered.has(id) == (original.covered.has(id) or has_crashed(fates, id))
+    answer.summary.covered.has(id) == (original.covered.has(id) or has_crashed(fates, id))
   })
-    and from_backup == lacked_by(original, fates, fates.size)
+    and answer.from_backup == lacked_by(original, fates, fates.size)
     and every origin: Origin {
       if original.comes_from(origin) and has_backups_from(fates, origin) {
-        answer.comes_from(origin)
+        answer.summary.comes_from(origin)
       }
     }
 }
 
 // Adds the backups one at a time, lowest server first. Each merge compresses, so any other order
 // could give other bounds.
-pub fn restore(original: Frozen<Summary>, fates: [Fate]) -> Restored {
+pub fn restore(original: Frozen<Summary>, fates: [Fate]) -> Answer {
   proved require has_own_backups(fates)
-  claim is_restored(result.answer.value, result.from_backup, original.value, fates)
+  claim is_restored(result, original.value, fates)
 
-  var answer = original, from_backup = List<ServerId>()
+  var summary = original, from_backup = List<ServerId>()
   for id, fate in fates {
     invariant every other: ServerId {
-      answer.covered.has(other)
+      summary.covered.has(other)
         == (original.covered.has(other) or (other < id and has_crashed(fates, other)))
     }
 
     invariant every origin: Origin {
       if original.comes_from(origin) and has_backups_from(fates, origin) {
-        answer.comes_from(origin)
+        summary.comes_from(origin)
       }
     }
 
     :crashed(backup, _) = fate else continue
 
     // The merge is refused if the answer already covers this server.
-    both = answer.merge(backup.value) else continue
-    answer = Frozen.of(both)
+    both = summary.merge(backup.value) else continue
+    summary = Frozen.of(both)
     from_backup.push(id)
   }
 
-  Restored { answer, from_backup }
+  Answer { summary, from_backup }
 }

@@ -14,7 +14,7 @@ test "a crashed server that had passed its summary on isn't counted again" {
   :answered(original, _) = fates[0] else panic("server 0 stays up")
   restored = restore(original, fates)
   expect restored.from_backup == [3]
-  expect restored.answer.covered.list() == [0, 1, 2, 3] and restored.answer.digest.players == 40
+  expect restored.summary.covered.list() == [0, 1, 2, 3] and restored.summary.digest.players == 40
 }
 
 test "backups are added one at a time, lowest server first" {
@@ -29,7 +29,7 @@ test "backups are added one at a time, lowest server first" {
     by_hand = by_hand.merge(own[id]) else panic("the ids differ")
   }
 
-  restored = restore(original, fates).answer
+  restored = restore(original, fates).summary
   expect world.scores[2].all(score => restored.rank(score) == by_hand.rank(score)) == is_expected
 }
 
@@ -63,7 +63,7 @@ test "whatever fails, an answer gains just the crashed servers that it lacked, a
     lacked = ids.filter(id => crash_times[id] is not none and not original.covered.has(id))
     restored = restore(original, fates)
     expect restored.from_backup == lacked
-    expect restored.answer.covered.list() == (original.covered.list() + lacked).sorted()
-    expect_truthful(restored.answer.value, world)
+    expect restored.summary.covered.list() == (original.covered.list() + lacked).sorted()
+    expect_truthful(restored.summary.value, world)
   }
 }

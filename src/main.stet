@@ -4,6 +4,7 @@ import io
 import random
 import ./crashes { Outage, unnamed }
 import ./digest { Score, SizeLimit }
+import ./groups
 import ./leaders { LeaderCount }
 import ./network { Delay, Faults, Percent }
 import ./report { Questions }
@@ -125,7 +126,8 @@ fn simulate_fleet(options: Options) -> Text {
     if options.trace { Console.print(report.trace_line(at, id, sighting)) }
   })
 
-  report.overview(outcome) + report.answers(outcome, made_up, options.questions(), options.restore)
+  found = groups.to_report(outcome.fates, options.restore)
+  report.overview(outcome) + report.answers(found, made_up, options.questions())
 }
 
 // Of a number that's too long for an Int, cli only says that it's out of range, and not what the

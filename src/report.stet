@@ -1,13 +1,14 @@
 // Puts a run's outcome into words.
 import parallel
 import unicode
-import ./backups { has_backups_from, has_own_backups, is_restored }
+import ./backups { Answer }
 import ./digest { Bounds, Score }
 import ./estimate { Estimate, is_truth_of }
+import ./groups { Group }
 import ./leaders { LeaderCount, Leaders }
-import ./network { Fate, Outcome, Sighting }
+import ./network { Outcome, Sighting }
 import ./standing { Prize, percent_text, percentile }
-import ./summary { Origin, ServerId, Summary }
+import ./summary { ServerId, Summary }
 import ./truth { Truth }
 import ./world { World }
 
@@ -39,88 +40,21 @@ pub fn overview(outcome: Outcome) -> Text {
   text + "The last answer was ready after {last}.\n"
 }
 
-data Group { holders: List<ServerId>, answer: Frozen<Summary>, from_backup: List<ServerId> = [] }
+// Gives each group's answer, in the order of the groups.
+pub fn answers(found: [Group], world: World, questions: Questions) -> Text {
+  proved require every group in found { world.is_origin_of(group.answer.summary.value) }
 
-pub spec fn is_outcome_of(outcome: Outcome, world: World) -> Bool {
-  has_own_backups(outcome.fates) and any origin: Origin {
-    origin.scores == world.scores
-      and has_backups_from(outcome.fates, origin)
-      and every fate in outcome.fates {
-        if fate is :answered(answer, _) { answer.comes_from(origin) }
-      }
-  }
-}
-
-// Gives each different answer of the run once. Servers that cover the same servers made the same
-// merges, so their answers are the same.
-fn groups(fates: [Fate]) -> List<Group> {
-  claim every group in result { is_answer_in(fates, group.answer.value) }
-  claim every group in result { group.from_backup.is_empty() }
-
-  var by_coverage = Map<List<u64>, Group>()
-  for id, fate in fates {
-    :answered(answer, _) = fate else continue
-    by_coverage.get_or_insert(answer.covered.key(), Group { holders: [], answer }).holders.push(id)
-  }
-
-  by_coverage.values()
-}
-
-// The answers to print, with the most complete first. They're grouped before they're restored,
-// since different answers can come to cover the same servers, with different backups and bounds.
-fn final_groups(fates: [Fate], restore: Bool) -> List<Group> {
-  proved require has_own_backups(fates)
-  claim every group in result {
-    if restore {
-      any fate in fates {
-        fate is :answered(original, _)
-          and is_restored(group.answer.value, group.from_backup, original.value, fates)
-      }
-    } else {
-      is_answer_in(fates, group.answer.value) and group.from_backup.is_empty()
-    }
-  }
-
-  claim every at in 1..result.size {
-    result[at - 1].answer.covered.count() >= result[at].answer.covered.count()
-  }
-
-  var found = groups(fates)
-  if restore { found = parallel.map(found, group => group.restored(fates)) }
-  found.sorted_by(group => -group.answer.covered.count())
-}
-
-fn Group.restored(self, fates: [Fate]) -> Group {
-  proved require has_own_backups(fates)
-  claim is_restored(result.answer.value, result.from_backup, @answer.value, fates)
-
-  backups.Restored { answer, from_backup } = backups.restore(@answer, fates)
-  Group { holders: @holders, answer, from_backup }
-}
-
-spec fn is_answer_in(fates: [Fate], summary: Summary) -> Bool {
-  any fate in fates {
-    fate is :answered(answer, _) and identical(answer.value, summary)
-  }
-}
-
-pub fn answers(
-  outcome: Outcome,
-  world: World,
-  questions: Questions,
-  restore: Bool = false,
-) -> Text {
-  proved require is_outcome_of(outcome, world)
-
-  found = final_groups(outcome.fates, restore)
-  prove every group in found { world.is_origin_of(group.answer.value) }
-  all_tables = parallel.map(found, group => tables(group.answer.value, world, questions))
+  // Faults can leave thousands of different answers, and their tables are the slow part, so those
+  // are made first, on every core. The rest has to stay in a plain loop, since main has claims
+  // about each call of `coverage`, and a proof can't follow calls that are made in parallel.
+  all_tables = parallel.map(found, group => tables(group.answer.summary.value, world, questions))
   var text = ""
   for at, group in found {
+    Answer { summary, from_backup } = group.answer
     text.add("\nAnswer from {servers(group.holders)}\n")
-    text.add(coverage(group.answer.value, group.from_backup, outcome.fates.size))
+    text.add(coverage(summary.value, from_backup, world.scores.size))
     text.add(all_tables[at])
-    text.add(board(group.answer.leaders.first(questions.board)))
+    text.add(board(summary.leaders.first(questions.board)))
   }
 
   text

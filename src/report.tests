@@ -1,5 +1,5 @@
 import random
-import ./network { Crash, Faults, Traffic }
+import ./network { Crash, Fate, Faults }
 
 test servers {
   [3]                => "server 3"
@@ -11,7 +11,7 @@ fn report_of(players: Size, faults: Faults) -> Text {
   world = World.make_up(3, players, 1)
   outcome = network.run_unwatched(world.summaries(40), 2, faults, random.new(1))
   questions = Questions { scores: [100_000], prizes: [:top_share(1000), :top_places(500)] }
-  overview(outcome) + answers(outcome, world, questions)
+  overview(outcome) + answers(groups.to_report(outcome.fates, restore: false), world, questions)
 }
 
 test "an answer shows its bounds beside the truth, and what it leaves out" {
@@ -70,8 +70,8 @@ test "each answer is printed once, and the one that covers the most servers come
   world = World.make_up(5, 50, 1)
   coverages: List<List<ServerId>> = [[0, 1], [1], [2, 3, 4], [2, 3], [2, 3, 4]]
   fates = coverages.map(covered => answered(world, covered))
-  outcome = Outcome { fates, traffic: Traffic {} }
-  expect answers(outcome, world, Questions { scores: [], prizes: [] }) == """
+  found = groups.to_report(fates, restore: false)
+  expect answers(found, world, Questions { scores: [], prizes: [] }) == """
 
     Answer from servers 2, 4
       Covers servers 2-4: 30 players in 30 ranges
@@ -95,7 +95,7 @@ test "each answer is printed once, and the one that covers the most servers come
 test "answers are told apart by any server that they cover, even in a large fleet" {
   world = World.make_up(130, 0, 1)
   fates = [answered(world, [0, 1, 128]), answered(world, [0, 1, 129])]
-  expect groups(fates).map(group => group.holders) == [[0], [1]]
+  expect groups.to_report(fates, restore: false).map(group => group.holders) == [[0], [1]]
 }
 
 test "with no players there's a rank, but no percentile or cutoff" {
