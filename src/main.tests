@@ -1,19 +1,13 @@
-// These tests run the real main on a simulated machine.
-import server/scenarios { run_command }
+import server/scenarios { CommandResult, run_command }
+import ./command/helpers { heading_of, number_before, printed, refusal, servers_after, small_run }
 
-fn with_tool(scene: fn()) { scenarios.run(main, autostart: false, scene) }
+with scenarios
 
-fn printed(arguments: Str) -> Text {
-  result = run_command("--servers 4 --players 100 {arguments}")
-  expect result.exit_code == 0 and result.stderr == ""
-  result.stdout
-}
-
-// Returns the one line that a bad option gets.
-fn refusal(arguments: Str) -> Text {
-  result = run_command("{arguments} --trace")
-  expect result.exit_code == 2 and result.stdout == "" and result.stderr.lines().size == 1
-  result.stderr
+// Runs the real main on a new simulated machine.
+pub fn run_main(arguments: Str) -> CommandResult {
+  var result = CommandResult {}
+  scenarios.run(main, autostart: false, () => { result = run_command(arguments) })
+  result
 }
 
 // Reads the options as main does, without running them.
@@ -21,93 +15,68 @@ fn accepted(arguments: Str) -> Options? {
   cli.parse<Options>("rank", arguments.words().list()) catch _ { return none }
 }
 
-// Reads a count from the report, such as the 26 in "26 sent".
-fn number_before(text: Str, noun: Str) -> Int {
-  word = text.cut_text(" {noun}").0.cut_last(' ').1 else panic("a word comes before it")
-  word.replace(",", "").to_int() else panic("that word is a number")
+test "only the questions that are asked are answered" {
+  text = small_run("--score 999999")
+  expect text.contains("Answer from servers 0-3\n  Covers servers 0-3: 100 players")
+  expect text.ends_with("  999,999     1      100.00          1\n")
+  expect not small_run("--prize 3").contains("Rank")
+  expect small_run("").contains("Rank") and small_run("").contains("top 50%")
+  expect small_run("--leaders 5 --board 0").contains("top 50%")
 }
 
-test "only the questions that are asked are answered" with scenarios {
-  with_tool(() => {
-    text = printed("--score 999999")
-    expect text.contains("Answer from servers 0-3\n  Covers servers 0-3: 100 players")
-    expect text.ends_with("  999,999     1      100.00          1\n")
-    expect not printed("--prize 3").contains("Rank")
-    expect printed("").contains("Rank") and printed("").contains("top 50%")
-    expect printed("--leaders 5 --board 0").contains("top 50%")
-  })
+test "repeated questions are all answered, in the order that they're asked" {
+  text = small_run("--score 999999 --prize 500 --score 0 --prize 200")
+  expect text.lines().last_items(7).map(line => line.words().list().join(" ")) == [
+    "Score Rank Percentile True rank",
+    "999,999 1 100.00 1",
+    "0 101 0.00 101",
+    "",
+    "Prize Places Cutoff score True cutoff",
+    "top 500 500 too few players -",
+    "top 200 200 too few players -",
+  ]
 }
 
-test "repeated questions are all answered, in the order that they're asked" with scenarios {
-  with_tool(() => {
-    text = printed("--score 999999 --prize 500 --score 0 --prize 200")
-    expect text.lines().last_items(7).map(line => line.words().list().join(" ")) == [
-      "Score Rank Percentile True rank",
-      "999,999 1 100.00 1",
-      "0 101 0.00 101",
-      "",
-      "Prize Places Cutoff score True cutoff",
-      "top 500 500 too few players -",
-      "top 200 200 too few players -",
-    ]
-  })
+test "the seed chooses both the faults and the scores" {
+  (faults, answer) = small_run("--duplicates 50 --seed 7").cut_text("Answer")
+  (other_faults, other_answer) = small_run("--duplicates 50 --seed 8").cut_text("Answer")
+  expect faults != other_faults and answer != other_answer
 }
 
-test "the seed chooses both the faults and the scores" with scenarios {
-  with_tool(() => {
-    (faults, answer) = printed("--duplicates 50 --seed 7").cut_text("Answer")
-    (other_faults, other_answer) = printed("--duplicates 50 --seed 8").cut_text("Answer")
-    expect faults != other_faults and answer != other_answer
-  })
+test "a seed repeats its run, and faults don't change the scores" {
+  expect small_run("--loss 40 --seed 7") == small_run("--loss 40 --seed 7")
+  expect small_run("--loss 40 --seed 7") != small_run("--loss 40 --seed 8")
+  expect small_run("--duplicates 50").cut_text("Answer").1 == small_run("").cut_text("Answer").1
 }
 
-test "a seed repeats its run, and faults don't change the scores" with scenarios {
-  with_tool(() => {
-    expect printed("--loss 40 --seed 7") == printed("--loss 40 --seed 7")
-    expect printed("--loss 40 --seed 7") != printed("--loss 40 --seed 8")
-    expect printed("--duplicates 50").cut_text("Answer").1 == printed("").cut_text("Answer").1
-  })
+test "servers crash by name or at random" {
+  expect small_run("--crash 1-2").contains("Answer from servers 0, 3\n  Covers servers 0, 3: 50")
+  expect small_run("--crash 1@1s").contains("Answer from servers 0, 2-3\n  Covers servers 0-3: 100")
+  expect small_run("--crashes 4").contains("No server is left")
 }
 
-test "servers crash by name or at random" with scenarios {
-  with_tool(() => {
-    expect printed("--crash 1-2").contains("Answer from servers 0, 3\n  Covers servers 0, 3: 50")
-    expect printed("--crash 1@1s").contains("Answer from servers 0, 2-3\n  Covers servers 0-3: 100")
-    expect printed("--crashes 4").contains("No server is left")
-  })
+test "random crashes come on top of a named rack" {
+  text = printed("--players 0 --crash 0-31 --crashes 10 --trace")
+  expect text.count(" crashes\n") == 42
 }
 
-test "random crashes come on top of a named rack" with scenarios {
-  with_tool(() => {
-    text = run_command("--players 0 --crash 0-31 --crashes 10 --trace").stdout
-    expect text.count(" crashes\n") == 42
-  })
+test "a random crash doesn't spoil a named server's time" {
+  text = printed("--servers 8 --players 80 --crash 3@10s --crashes 4 --trace")
+  expect text.contains(" 10000ms  server 3 crashes\n") and text.count(" crashes\n") == 5
 }
 
-test "a random crash doesn't spoil a named server's time" with scenarios {
-  with_tool(() => {
-    text = run_command("--servers 8 --players 80 --crash 3@10s --crashes 4 --trace").stdout
-    expect text.contains(" 10000ms  server 3 crashes\n") and text.count(" crashes\n") == 5
-  })
+test "--crashes may take all that are left, and a server named twice counts once" {
+  faults = "--crash 0-2 --crash 2-3 --crashes 4 --tries 1 --loss 100 --delay 1000h"
+  expect printed("--servers 8 --players 0 {faults}") == """
+    Messages: 28 sent, 28 lost, 0 duplicated
+    Crashed: servers 0-7
+    No server is left to answer.
+
+    """
 }
 
-test "--crashes may take all that are left, and a server named twice counts once" with scenarios {
-  with_tool(() => {
-    faults = "--crash 0-2 --crash 2-3 --crashes 4 --tries 1 --loss 100 --delay 1000h"
-    result = run_command("--servers 8 --players 0 {faults}")
-    expect result.exit_code == 0
-    expect result.stdout.lines() == [
-      "Messages: 28 sent, 28 lost, 0 duplicated",
-      "Crashed: servers 0-7",
-      "No server is left to answer.",
-    ]
-  })
-}
-
-test "--crashes is refused if too few servers are left" with scenarios {
-  with_tool(() => {
-    expect refusal("--servers 4 --players 8 --crash 0-2@1s --crashes 2").contains("--crashes")
-  })
+test "--crashes is refused if too few servers are left" {
+  expect refusal("--servers 4 --players 8 --crash 0-2@1s --crashes 2").contains("--crashes")
 }
 
 type Small = Int where 0 <= it < 12
@@ -118,7 +87,7 @@ test "named servers crash at their earliest times, and exactly --crashes others 
   outages: Outages,
   count: Small,
   seed: Int,
-) with scenarios {
+) {
   fleet = last_server + 1
   var arguments = "--servers {fleet} --players 0 --seed {seed}", earliest = Map<Int, Int>()
   for (start, more, time) in outages {
@@ -130,46 +99,39 @@ test "named servers crash at their earliest times, and exactly --crashes others 
   }
 
   left = fleet - earliest.size
-  with_tool(() => {
-    for others in [count % (left + 1), left] {
-      text = run_command("{arguments} --crashes {others} --trace").stdout
-      expect text.count(" crashes\n") == earliest.size + others
-      for id, ms in earliest { expect text.contains(" {ms}ms  server {id} crashes\n") }
-    }
+  for others in [count % (left + 1), left] {
+    text = printed("{arguments} --crashes {others} --trace")
+    expect text.count(" crashes\n") == earliest.size + others
+    for id, ms in earliest { expect text.contains(" {ms}ms  server {id} crashes\n") }
+  }
 
-    expect refusal("{arguments} --crashes {left + 1}").contains("--crashes")
-  })
+  expect refusal("{arguments} --crashes {left + 1}").contains("--crashes")
 }
 
-test "a seed's random crashes stay the same when no server is named" with scenarios {
-  with_tool(() => {
-    result = run_command("--servers 8 --players 80 --crashes 2 --score 100000 --prize 3")
-    expect result.exit_code == 0
-    expect result.stdout.lines() == [
-      "Messages: 100 sent, 0 lost, 0 duplicated",
-      "Crashed: servers 2, 6",
-      "The last answer was ready after 767ms.",
-      "",
-      "Answer from servers 0-1, 3-5, 7",
-      "  Covers servers 0-5, 7: 70 players in 70 ranges",
-      "  Leaves out server 6",
-      "",
-      "    Score  Rank      Percentile  True rank",
-      "  100,000    41  42.85 to 42.86         41",
-      "",
-      "  Prize  Places  Cutoff score  True cutoff",
-      "  top 3       3       309,407      309,407",
-    ]
-  })
+test "a seed's random crashes stay the same when no server is named" {
+  expect printed("--servers 8 --players 80 --crashes 2 --score 100000 --prize 3") == """
+    Messages: 100 sent, 0 lost, 0 duplicated
+    Crashed: servers 2, 6
+    The last answer was ready after 767ms.
+
+    Answer from servers 0-1, 3-5, 7
+      Covers servers 0-5, 7: 70 players in 70 ranges
+      Leaves out server 6
+
+        Score  Rank      Percentile  True rank
+      100,000    41  42.85 to 42.86         41
+
+      Prize  Places  Cutoff score  True cutoff
+      top 3       3       309,407      309,407
+
+    """
 }
 
-test "the last answer isn't that of a server which went on to crash" with scenarios {
-  with_tool(() => {
-    text = run_command("--servers 3 --players 9 --crash 1@1s --trace").stdout
-    expect text.contains(" 54ms  server 0 has its answer")
-    expect text.contains(" 103ms  server 1 has its answer")
-    expect text.contains("The last answer was ready after 54ms.")
-  })
+test "the last answer isn't that of a server which went on to crash" {
+  text = printed("--servers 3 --players 9 --crash 1@1s --trace")
+  expect text.contains(" 54ms  server 0 has its answer")
+  expect text.contains(" 103ms  server 1 has its answer")
+  expect text.contains("The last answer was ready after 54ms.")
 }
 
 test "every named crash happens, and random ones are added over a time that follows --delay" {
@@ -191,57 +153,48 @@ test "every named crash happens, and random ones are added over a time that foll
   expect chosen.map(crash => crash.at).max() is some(latest) and 3h < latest <= 6h
 }
 
-test "--ranges is the exact size at which an answer starts to be folded" with scenarios {
+test "--ranges is the exact size at which an answer starts to be folded" {
   players = each(2, 30, 2100)
   own = World.make_up(1, players, 1).summaries(players)
   unfolded = own[0].digest.range_count()
-  with_tool(() => {
-    command = "--servers 1 --players {players} --score 5 --ranges"
-    expect number_before(run_command("{command} {unfolded}").stdout, "range") == unfolded
-    expect number_before(run_command("{command} {unfolded - 1}").stdout, "range") < unfolded
-  })
+  command = "--servers 1 --players {players} --score 5 --ranges"
+  expect number_before(printed("{command} {unfolded}"), "range") == unfolded
+  expect number_before(printed("{command} {unfolded - 1}"), "range") < unfolded
 }
 
-test "--loss and --duplicates each set their own share of the messages" with scenarios {
+test "--loss and --duplicates each set their own share of the messages" {
   (arguments, lost, duplicated) = each(("", 0, 0), ("--loss 100", 1, 0), ("--duplicates 100", 0, 1))
-  with_tool(() => {
-    text = printed(arguments)
-    sent = number_before(text, "sent")
-    expect sent > 0
-    expect number_before(text, "lost") == lost * sent
-    expect number_before(text, "duplicated") == duplicated * sent
-  })
+  text = small_run(arguments)
+  sent = number_before(text, "sent")
+  expect sent > 0
+  expect number_before(text, "lost") == lost * sent
+  expect number_before(text, "duplicated") == duplicated * sent
 }
 
-test "--tries sets how long a silent server is waited for" with scenarios {
+test "--tries sets how long a silent server is waited for" {
   (arguments, wait) = each(("--tries 1", 100ms), ("", 600ms), ("--tries 20", 2s))
-  with_tool(() => {
-    // Each of the other three servers is asked in turn.
-    expect printed("--loss 100 {arguments}").contains("was ready after {wait * 3}.")
-  })
+
+  // Each of the other three servers is asked in turn.
+  expect small_run("--loss 100 {arguments}").contains("was ready after {wait * 3}.")
 }
 
-test "a server can get 1,000 tries" with scenarios {
-  with_tool(() => {
-    result = run_command("--servers 2 --players 10 --crash 0 --tries 1000 --prize 1")
-    expect result.exit_code == 0
-    expect result.stdout == """
-      Messages: 1,000 sent, 0 lost, 0 duplicated
-      Crashed: server 0
-      The last answer was ready after 100s.
+test "a server can get 1,000 tries" {
+  expect printed("--servers 2 --players 10 --crash 0 --tries 1000 --prize 1") == """
+    Messages: 1,000 sent, 0 lost, 0 duplicated
+    Crashed: server 0
+    The last answer was ready after 100s.
 
-      Answer from server 1
-        Covers server 1: 5 players in 5 ranges
-        Leaves out server 0
+    Answer from server 1
+      Covers server 1: 5 players in 5 ranges
+      Leaves out server 0
 
-        Prize  Places  Cutoff score  True cutoff
-        top 1       1       163,017      163,017
+      Prize  Places  Cutoff score  True cutoff
+      top 1       1       163,017      163,017
 
-      """
-  })
+    """
 }
 
-test "any other --tries than 1 to 1,000 is refused, and told that range" with scenarios {
+test "any other --tries than 1 to 1,000 is refused, and told that range" {
   arguments = each(
     "--servers 2 --players 10 --tries 1001",
     "--crash 5 --tries 1000000000",
@@ -252,9 +205,7 @@ test "any other --tries than 1 to 1,000 is refused, and told that range" with sc
     "--tries forever",
   )
 
-  with_tool(() => {
-    expect refusal(arguments) == "rank: --tries must be 1 to 1000 (see --help)\n"
-  })
+  expect refusal(arguments) == "rank: --tries must be 1 to 1000 (see --help)\n"
 }
 
 test "a run is refused for its tries if and only if they're outside 1 to 1,000" (drawn: i128) {
@@ -265,51 +216,43 @@ test "a run is refused for its tries if and only if they're outside 1 to 1,000" 
   }
 }
 
-test "--help gives the range of --tries" with scenarios {
-  with_tool(() => {
-    help = run_command("--help").stdout
-    expect help.lines().any(line => line.contains("--tries") and line.contains("(1 to 1000)"))
-  })
+test "--help gives the range of --tries" {
+  help = printed("--help")
+  expect help.lines().any(line => line.contains("--tries") and line.contains("(1 to 1000)"))
 }
 
-test "--delay can make messages too slow to be waited for" with scenarios {
-  with_tool(() => {
-    expect printed("--delay 1ms").contains("was ready after 4ms.")
-    expect printed("--delay 1h").count("Answer from server ") == 4
-  })
+test "--delay can make messages too slow to be waited for" {
+  expect small_run("--delay 1ms").contains("was ready after 4ms.")
+  expect small_run("--delay 1h").count("Answer from server ") == 4
 }
 
-test "a trace shows the search for a substitute, and doesn't change the run" with scenarios {
-  with_tool(() => {
-    faults = "--crash 2 --delay 1ms --tries 1"
-    expect printed("{faults} --trace")
-      == [
-        "     0ms  server 2 crashes",
-        "     2ms  server 0 in round 1 merges the summary from server 1",
-        "     2ms  server 1 in round 1 merges the summary from server 0",
-        "   100ms  server 3 in round 1 has nobody left to ask, and moves on",
-        "   101ms  server 1 in round 2 merges the summary from server 3",
-        "   101ms  server 1 has its answer, which covers 3 servers",
-        "   102ms  server 0 in round 2 hears nothing, and turns to server 3",
-        "   102ms  server 3 in round 2 merges the summary from server 1",
-        "   102ms  server 3 has its answer, which covers 3 servers",
-        "   104ms  server 0 in round 2 merges the summary from server 3",
-        "   104ms  server 0 has its answer, which covers 3 servers",
-        printed(faults),
-      ].join("\n")
-  })
+test "a trace shows the search for a substitute, and doesn't change the run" {
+  faults = "--crash 2 --delay 1ms --tries 1"
+  expect small_run("{faults} --trace")
+    == [
+      "     0ms  server 2 crashes",
+      "     2ms  server 0 in round 1 merges the summary from server 1",
+      "     2ms  server 1 in round 1 merges the summary from server 0",
+      "   100ms  server 3 in round 1 has nobody left to ask, and moves on",
+      "   101ms  server 1 in round 2 merges the summary from server 3",
+      "   101ms  server 1 has its answer, which covers 3 servers",
+      "   102ms  server 0 in round 2 hears nothing, and turns to server 3",
+      "   102ms  server 3 in round 2 merges the summary from server 1",
+      "   102ms  server 3 has its answer, which covers 3 servers",
+      "   104ms  server 0 in round 2 merges the summary from server 3",
+      "   104ms  server 0 has its answer, which covers 3 servers",
+      small_run(faults),
+    ].join("\n")
 }
 
-test "on a slow network, a server goes back to the only survivor in the other half" with scenarios {
-  with_tool(() => {
-    faults = "--crash 17-31 --delay 90ms --tries 1 --seed 3"
-    text = run_command("--servers 32 --players 0 {faults} --trace").stdout
-    expect text.contains("server 0 in round 5 hears that server 16 is busy, and goes back to it\n")
-    expect text.contains("server 0 in round 5 merges the summary from server 16\n")
-  })
+test "on a slow network, a server goes back to the only survivor in the other half" {
+  faults = "--crash 17-31 --delay 90ms --tries 1 --seed 3"
+  text = printed("--servers 32 --players 0 {faults} --trace")
+  expect text.contains("server 0 in round 5 hears that server 16 is busy, and goes back to it\n")
+  expect text.contains("server 0 in round 5 merges the summary from server 16\n")
 }
 
-test "leaders are counted in the Covers line, and change nothing else about a run" with scenarios {
+test "leaders are counted in the Covers line, and change nothing else about a run" {
   (leaders, ending) = each(
     ("0", ""),
     ("1", ", with 1 leader"),
@@ -317,391 +260,316 @@ test "leaders are counted in the Covers line, and change nothing else about a ru
     ("9223372036854775807", ", with 75 leaders"),
   )
 
-  with_tool(() => {
-    run = "--ranges 20 --crash 2 --loss 10 --duplicates 30 --prize 500 --trace"
-    without = printed(run)
-    expect without.count(" ranges\n") == 1
-    expect printed("{run} --leaders {leaders}") == without.replace(" ranges\n", " ranges{ending}\n")
-  })
+  run = "--ranges 20 --crash 2 --loss 10 --duplicates 30 --prize 500 --trace"
+  without = small_run(run)
+  expect without.count(" ranges\n") == 1
+  expect small_run("{run} --leaders {leaders}") == without.replace(" ranges\n", " ranges{ending}\n")
 }
 
-test "a player who ties with the last leader gets an exact place too" with scenarios {
-  with_tool(() => {
-    questions = "--score 972144 --score 972143 --prize 2 --prize 3 --prize 4"
-    result =
-      run_command("--servers 8 --players 400000 --seed 299 {questions} --leaders 2 --board 2")
-    expect result.exit_code == 0
-    expect result.stdout == """
-      Messages: 50 sent, 0 lost, 0 duplicated
-      Crashed: none
-      The last answer was ready after 199ms.
+test "a player who ties with the last leader gets an exact place too" {
+  questions = "--score 972144 --score 972143 --prize 2 --prize 3 --prize 4"
+  expect printed("--servers 8 --players 400000 --seed 299 {questions} --leaders 2 --board 2") == """
+    Messages: 50 sent, 0 lost, 0 duplicated
+    Crashed: none
+    The last answer was ready after 199ms.
 
-      Answer from servers 0-7
-        Covers servers 0-7: 400,000 players in 1,799 ranges, with 2 leaders
+    Answer from servers 0-7
+      Covers servers 0-7: 400,000 players in 1,799 ranges, with 2 leaders
 
-          Score      Rank       Percentile  True rank
-        972,144         2  99.99 to 100.00          2
-        972,143  4 to 510  99.87 to 100.00          4
+        Score      Rank       Percentile  True rank
+      972,144         2  99.99 to 100.00          2
+      972,143  4 to 510  99.87 to 100.00          4
 
-        Prize  Places        Cutoff score  True cutoff
-        top 2       2             972,144      972,144
-        top 3       3             972,144      972,144
-        top 4       4  750,000 to 972,143      961,447
+      Prize  Places        Cutoff score  True cutoff
+      top 2       2             972,144      972,144
+      top 3       3             972,144      972,144
+      top 4       4  750,000 to 972,143      961,447
 
-        Rank    Score  Server
-           1  976,332       4
-           2  972,144       1
-        Tied with the last: 1 more player
+      Rank    Score  Server
+         1  976,332       4
+         2  972,144       1
+      Tied with the last: 1 more player
 
-      """
-  })
+    """
 }
 
-test "the board may name a crashed server, but only if the answer covers it" with scenarios {
-  with_tool(() => {
-    fleet = "--servers 8 --players 8000 --ranges 50 --crash 4 --crash 5@1300ms --duplicates 100"
-    result = run_command("{fleet} --prize 1 --prize 5 --leaders 5 --board 5")
-    expect result.exit_code == 0
-    expect result.stdout == """
-      Messages: 152 sent, 0 lost, 152 duplicated
-      Crashed: servers 4-5
-      The last answer was ready after 701ms.
+test "the board may name a crashed server, but only if the answer covers it" {
+  fleet = "--servers 8 --players 8000 --ranges 50 --crash 4 --crash 5@1300ms --duplicates 100"
+  expect printed("{fleet} --prize 1 --prize 5 --leaders 5 --board 5") == """
+    Messages: 152 sent, 0 lost, 152 duplicated
+    Crashed: servers 4-5
+    The last answer was ready after 701ms.
 
-      Answer from servers 0-3, 6-7
-        Covers servers 0-3, 5-7: 7,000 players in 43 ranges, with 5 leaders
-        Leaves out server 4
+    Answer from servers 0-3, 6-7
+      Covers servers 0-3, 5-7: 7,000 players in 43 ranges, with 5 leaders
+      Leaves out server 4
+
+      Prize  Places  Cutoff score  True cutoff
+      top 1       1       799,853      799,853
+      top 5       5       566,172      566,172
+
+      Rank    Score  Server
+         1  799,853       5
+         2  653,660       5
+         3  621,194       5
+         4  572,438       2
+         5  566,172       5
+
+    """
+}
+
+test "each answer has its own board, which is left out if it's empty" {
+  fleet = "--servers 3 --players 2 --ranges 1 --loss 100 --tries 1"
+  expect printed("{fleet} --score 0 --prize 2 --leaders 5 --board 5") == """
+    Messages: 6 sent, 6 lost, 0 duplicated
+    Crashed: none
+    The last answer was ready after 200ms.
+
+    Answer from server 0
+      Covers server 0: 1 player in 1 range, with 1 leader
+      Leaves out servers 1-2
+
+      Score  Rank  Percentile  True rank
+          0     2        0.00          2
+
+      Prize  Places     Cutoff score  True cutoff
+      top 2       2  too few players            -
+
+      Rank    Score  Server
+         1  122,414       0
+
+    Answer from server 1
+      Covers server 1: 1 player in 1 range, with 1 leader
+      Leaves out servers 0, 2
+
+      Score  Rank  Percentile  True rank
+          0     2        0.00          2
+
+      Prize  Places     Cutoff score  True cutoff
+      top 2       2  too few players            -
+
+      Rank   Score  Server
+         1  90,978       1
+
+    Answer from server 2
+      Covers server 2: 0 players in 0 ranges, with 0 leaders
+      Leaves out servers 0-1
+
+      Score  Rank  Percentile  True rank
+          0     1           -          1
+
+      Prize  Places     Cutoff score  True cutoff
+      top 2       2  too few players            -
+
+    """
+}
+
+test "a huge --leaders is fine for a few players, and --board is a question" {
+  fleet = "--servers 4096 --players 500 --crash 1-4095 --tries 1"
+  expect printed("{fleet} --leaders 9223372036854775807 --board 2") == """
+    Messages: 4,095 sent, 0 lost, 0 duplicated
+    Crashed: servers 1-4095
+    The last answer was ready after 7.8s.
+
+    Answer from server 0
+      Covers server 0: 1 player in 1 range, with 1 leader
+      Leaves out servers 1-4095
+
+      Rank    Score  Server
+         1  122,414       0
+
+    """
+}
+
+test "--board may be as large as --leaders, and no larger" {
+  expect refusal("--leaders 10 --board 11").contains("--board is more than --leaders")
+  most = Int.max_value()
+  expect small_run("--leaders {most} --board {most}") == small_run("--leaders 100 --board 100")
+}
+
+test "a restored server's players count in the ranks and prizes" {
+  fleet = "--servers 8 --players 400 --crash 5"
+  expect printed("{fleet} --score 250000 --prize 10% --prize 400 --restore") == """
+    Messages: 111 sent, 0 lost, 0 duplicated
+    Crashed: server 5
+    The last answer was ready after 784ms.
+
+    Answer from servers 0-4, 6-7
+      Covers servers 0-7: 400 players in 400 ranges
+      From backup: server 5
+
+        Score  Rank  Percentile  True rank
+      250,000    19       95.50         19
 
         Prize  Places  Cutoff score  True cutoff
-        top 1       1       799,853      799,853
-        top 5       5       566,172      566,172
+      top 10%      40       182,799      182,799
+      top 400     400        10,309       10,309
 
-        Rank    Score  Server
-           1  799,853       5
-           2  653,660       5
-           3  621,194       5
-           4  572,438       2
-           5  566,172       5
-
-      """
-  })
+    """
 }
 
-test "each answer has its own board, which is left out if it's empty" with scenarios {
-  with_tool(() => {
-    fleet = "--servers 3 --players 2 --ranges 1 --loss 100 --tries 1"
-    result = run_command("{fleet} --score 0 --prize 2 --leaders 5 --board 5")
-    expect result.exit_code == 0
-    expect result.stdout == """
-      Messages: 6 sent, 6 lost, 0 duplicated
-      Crashed: none
-      The last answer was ready after 200ms.
+test "a restored server's players are on the board" {
+  expect printed("--servers 8 --players 800 --crash 0 --leaders 10 --board 3 --restore") == """
+    Messages: 108 sent, 0 lost, 0 duplicated
+    Crashed: server 0
+    The last answer was ready after 729ms.
 
-      Answer from server 0
-        Covers server 0: 1 player in 1 range, with 1 leader
-        Leaves out servers 1-2
+    Answer from servers 1-7
+      Covers servers 0-7: 800 players in 799 ranges, with 10 leaders
+      From backup: server 0
+
+      Rank    Score  Server
+         1  481,411       0
+         2  466,632       6
+         3  438,743       0
+
+    """
+}
+
+test "several restored servers are listed as elsewhere" {
+  fleet = "--servers 11 --players 1000 --seed 7 --crash 0-2 --crash 6 --duplicates 20"
+  expect printed("{fleet} --leaders 5 --board 5 --score 100000 --prize 1% --restore") == """
+    Messages: 249 sent, 0 lost, 51 duplicated
+    Crashed: servers 0-2, 6
+    The last answer was ready after 1.923s.
+
+    Answer from servers 3-5, 7-10
+      Covers servers 0-10: 1,000 players in 999 ranges, with 5 leaders
+      From backup: servers 0-2, 6
 
         Score  Rank  Percentile  True rank
-            0     2        0.00          2
+      100,000   498       50.30        498
 
-        Prize  Places     Cutoff score  True cutoff
-        top 2       2  too few players            -
+       Prize  Places  Cutoff score  True cutoff
+      top 1%      10       443,475      443,475
 
-        Rank    Score  Server
-           1  122,414       0
+      Rank    Score  Server
+         1  802,435       7
+         2  627,101       9
+         3  620,311       6
+         4  571,070       9
+         5  532,889       0
 
-      Answer from server 1
-        Covers server 1: 1 player in 1 range, with 1 leader
-        Leaves out servers 0, 2
-
-        Score  Rank  Percentile  True rank
-            0     2        0.00          2
-
-        Prize  Places     Cutoff score  True cutoff
-        top 2       2  too few players            -
-
-        Rank   Score  Server
-           1  90,978       1
-
-      Answer from server 2
-        Covers server 2: 0 players in 0 ranges, with 0 leaders
-        Leaves out servers 0-1
-
-        Score  Rank  Percentile  True rank
-            0     1           -          1
-
-        Prize  Places     Cutoff score  True cutoff
-        top 2       2  too few players            -
-
-      """
-  })
+    """
 }
 
-test "a huge --leaders is fine for a few players, and --board is a question" with scenarios {
-  with_tool(() => {
-    fleet = "--servers 4096 --players 500 --crash 1-4095 --tries 1"
-    result = run_command("{fleet} --leaders 9223372036854775807 --board 2")
-    expect result.exit_code == 0
-    expect result.stdout == """
-      Messages: 4,095 sent, 0 lost, 0 duplicated
-      Crashed: servers 1-4095
-      The last answer was ready after 7.8s.
+test "a restored answer is compressed to fit --ranges" {
+  expect printed("--servers 2 --players 200000 --crash 1 --restore") == """
+    Messages: 6 sent, 0 lost, 0 duplicated
+    Crashed: server 1
+    The last answer was ready after 600ms.
 
-      Answer from server 0
-        Covers server 0: 1 player in 1 range, with 1 leader
-        Leaves out servers 1-4095
+    Answer from server 0
+      Covers servers 0-1: 200,000 players in 1,755 ranges
+      From backup: server 1
 
-        Rank    Score  Server
-           1  122,414       0
+        Score                Rank      Percentile  True rank
+      500,000        733 to 1,221  99.39 to 99.64      1,221
+      250,000    16,615 to 17,648  91.17 to 91.70     17,577
+      100,000  111,297 to 112,272  43.86 to 44.36    111,923
+       25,000  197,739 to 198,948    0.52 to 1.14    198,551
 
-      """
-  })
+        Prize   Places        Cutoff score  True cutoff
+       top 1%    2,000  437,500 to 468,749      448,970
+      top 10%   20,000  237,304 to 242,186      239,029
+      top 50%  100,000  109,375 to 110,350      109,672
+
+    """
 }
 
-test "--board may be as large as --leaders, and no larger" with scenarios {
-  with_tool(() => {
-    expect refusal("--leaders 10 --board 11").contains("--board is more than --leaders")
-    most = Int.max_value()
-    expect printed("--leaders {most} --board {most}") == printed("--leaders 100 --board 100")
-  })
-}
+test "a server that stayed up isn't restored, even if an answer leaves it out" {
+  fleet = "--servers 3 --players 30 --crash 2 --loss 100 --tries 1"
+  expect printed("{fleet} --prize 50% --restore") == """
+    Messages: 4 sent, 4 lost, 0 duplicated
+    Crashed: server 2
+    The last answer was ready after 200ms.
 
-test "a restored server's players count in the ranks and prizes" with scenarios {
-  with_tool(() => {
-    fleet = "--servers 8 --players 400 --crash 5"
-    result = run_command("{fleet} --score 250000 --prize 10% --prize 400 --restore")
-    expect result.exit_code == 0
-    expect result.stdout == """
-      Messages: 111 sent, 0 lost, 0 duplicated
-      Crashed: server 5
-      The last answer was ready after 784ms.
-
-      Answer from servers 0-4, 6-7
-        Covers servers 0-7: 400 players in 400 ranges
-        From backup: server 5
-
-          Score  Rank  Percentile  True rank
-        250,000    19       95.50         19
-
-          Prize  Places  Cutoff score  True cutoff
-        top 10%      40       182,799      182,799
-        top 400     400        10,309       10,309
-
-      """
-  })
-}
-
-test "a restored server's players are on the board" with scenarios {
-  with_tool(() => {
-    result = run_command("--servers 8 --players 800 --crash 0 --leaders 10 --board 3 --restore")
-    expect result.exit_code == 0
-    expect result.stdout == """
-      Messages: 108 sent, 0 lost, 0 duplicated
-      Crashed: server 0
-      The last answer was ready after 729ms.
-
-      Answer from servers 1-7
-        Covers servers 0-7: 800 players in 799 ranges, with 10 leaders
-        From backup: server 0
-
-        Rank    Score  Server
-           1  481,411       0
-           2  466,632       6
-           3  438,743       0
-
-      """
-  })
-}
-
-test "several restored servers are listed as elsewhere" with scenarios {
-  with_tool(() => {
-    fleet = "--servers 11 --players 1000 --seed 7 --crash 0-2 --crash 6 --duplicates 20"
-    result = run_command("{fleet} --leaders 5 --board 5 --score 100000 --prize 1% --restore")
-    expect result.exit_code == 0
-    expect result.stdout == """
-      Messages: 249 sent, 0 lost, 51 duplicated
-      Crashed: servers 0-2, 6
-      The last answer was ready after 1.923s.
-
-      Answer from servers 3-5, 7-10
-        Covers servers 0-10: 1,000 players in 999 ranges, with 5 leaders
-        From backup: servers 0-2, 6
-
-          Score  Rank  Percentile  True rank
-        100,000   498       50.30        498
-
-         Prize  Places  Cutoff score  True cutoff
-        top 1%      10       443,475      443,475
-
-        Rank    Score  Server
-           1  802,435       7
-           2  627,101       9
-           3  620,311       6
-           4  571,070       9
-           5  532,889       0
-
-      """
-  })
-}
-
-test "a restored answer is compressed to fit --ranges" with scenarios {
-  with_tool(() => {
-    result = run_command("--servers 2 --players 200000 --crash 1 --restore")
-    expect result.exit_code == 0
-    expect result.stdout == """
-      Messages: 6 sent, 0 lost, 0 duplicated
-      Crashed: server 1
-      The last answer was ready after 600ms.
-
-      Answer from server 0
-        Covers servers 0-1: 200,000 players in 1,755 ranges
-        From backup: server 1
-
-          Score                Rank      Percentile  True rank
-        500,000        733 to 1,221  99.39 to 99.64      1,221
-        250,000    16,615 to 17,648  91.17 to 91.70     17,577
-        100,000  111,297 to 112,272  43.86 to 44.36    111,923
-         25,000  197,739 to 198,948    0.52 to 1.14    198,551
-
-          Prize   Places        Cutoff score  True cutoff
-         top 1%    2,000  437,500 to 468,749      448,970
-        top 10%   20,000  237,304 to 242,186      239,029
-        top 50%  100,000  109,375 to 110,350      109,672
-
-      """
-  })
-}
-
-test "a server that stayed up isn't restored, even if an answer leaves it out" with scenarios {
-  with_tool(() => {
-    fleet = "--servers 3 --players 30 --crash 2 --loss 100 --tries 1"
-    result = run_command("{fleet} --prize 50% --restore")
-    expect result.exit_code == 0
-    expect result.stdout == """
-      Messages: 4 sent, 4 lost, 0 duplicated
-      Crashed: server 2
-      The last answer was ready after 200ms.
-
-      Answer from server 0
-        Covers servers 0, 2: 20 players in 20 ranges
-        From backup: server 2
-        Leaves out server 1
-
-          Prize  Places  Cutoff score  True cutoff
-        top 50%      10       122,414      122,414
-
-      Answer from server 1
-        Covers servers 1-2: 20 players in 20 ranges
-        From backup: server 2
-        Leaves out server 0
-
-          Prize  Places  Cutoff score  True cutoff
-        top 50%      10       142,435      142,435
-
-      """
-  })
-}
-
-test "the trace shows an answer as it was before it was restored" with scenarios {
-  with_tool(() => {
-    result = run_command("--servers 2 --players 10 --crash 0 --trace --prize 1 --restore")
-    expect result.exit_code == 0
-    expect result.stdout == """
-           0ms  server 0 crashes
-         600ms  server 1 in round 1 has nobody left to ask, and moves on
-         600ms  server 1 has its answer, which covers 1 server
-      Messages: 6 sent, 0 lost, 0 duplicated
-      Crashed: server 0
-      The last answer was ready after 600ms.
-
-      Answer from server 1
-        Covers servers 0-1: 10 players in 10 ranges
-        From backup: server 0
+    Answer from server 0
+      Covers servers 0, 2: 20 players in 20 ranges
+      From backup: server 2
+      Leaves out server 1
 
         Prize  Places  Cutoff score  True cutoff
-        top 1       1       176,679      176,679
+      top 50%      10       122,414      122,414
 
-      """
-  })
+    Answer from server 1
+      Covers servers 1-2: 20 players in 20 ranges
+      From backup: server 2
+      Leaves out server 0
+
+        Prize  Places  Cutoff score  True cutoff
+      top 50%      10       142,435      142,435
+
+    """
 }
 
-test "with no crashes there's nothing to restore" with scenarios {
-  with_tool(() => {
-    result = run_command("--servers 4 --players 100 --score 100000 --restore")
-    expect result.exit_code == 0
-    expect result.stdout == """
-      Messages: 18 sent, 0 lost, 0 duplicated
-      Crashed: none
-      The last answer was ready after 127ms.
+test "the trace shows an answer as it was before it was restored" {
+  expect printed("--servers 2 --players 10 --crash 0 --trace --prize 1 --restore") == """
+         0ms  server 0 crashes
+       600ms  server 1 in round 1 has nobody left to ask, and moves on
+       600ms  server 1 has its answer, which covers 1 server
+    Messages: 6 sent, 0 lost, 0 duplicated
+    Crashed: server 0
+    The last answer was ready after 600ms.
 
-      Answer from servers 0-3
-        Covers servers 0-3: 100 players in 100 ranges
+    Answer from server 1
+      Covers servers 0-1: 10 players in 10 ranges
+      From backup: server 0
 
-          Score  Rank  Percentile  True rank
-        100,000    61       40.00         61
+      Prize  Places  Cutoff score  True cutoff
+      top 1       1       176,679      176,679
 
-      """
-  })
+    """
 }
 
-test "backups give no answer if every server crashes" with scenarios {
-  with_tool(() => {
-    result = run_command("--servers 4 --players 100 --crash 0-3 --score 100000 --restore")
-    expect result.exit_code == 0
-    expect result.stdout == """
-      Messages: 0 sent, 0 lost, 0 duplicated
-      Crashed: servers 0-3
-      No server is left to answer.
+test "with no crashes there's nothing to restore" {
+  expect printed("--servers 4 --players 100 --score 100000 --restore") == """
+    Messages: 18 sent, 0 lost, 0 duplicated
+    Crashed: none
+    The last answer was ready after 127ms.
 
-      """
-  })
+    Answer from servers 0-3
+      Covers servers 0-3: 100 players in 100 ranges
+
+        Score  Rank  Percentile  True rank
+      100,000    61       40.00         61
+
+    """
 }
 
-test "answers that cover the same servers stay apart if their backups differ" with scenarios {
-  with_tool(() => {
-    fleet = "--servers 4 --players 400 --ranges 40 --crash 3@1s --loss 30 --tries 2 --seed 4"
-    expect run_command("{fleet} --score 100000 --restore").stdout.cut_text("\n\n").1 == """
-      Answer from servers 0, 2
-        Covers servers 0-3: 400 players in 38 ranges
-        From backup: server 3
+test "backups give no answer if every server crashes" {
+  expect printed("--servers 4 --players 100 --crash 0-3 --score 100000 --restore") == """
+    Messages: 0 sent, 0 lost, 0 duplicated
+    Crashed: servers 0-3
+    No server is left to answer.
 
-          Score        Rank      Percentile  True rank
-        100,000  110 to 184  54.25 to 72.75        154
-
-      Answer from server 1
-        Covers servers 0-3: 400 players in 37 ranges
-
-          Score        Rank      Percentile  True rank
-        100,000  106 to 186  53.75 to 73.75        154
-
-      """
-  })
+    """
 }
 
-test "the answer that covers the most servers once it's restored comes first" with scenarios {
+test "answers that cover the same servers stay apart if their backups differ" {
+  fleet = "--servers 4 --players 400 --ranges 40 --crash 3@1s --loss 30 --tries 2 --seed 4"
+  expect printed("{fleet} --score 100000 --restore").cut_text("\n\n").1 == """
+    Answer from servers 0, 2
+      Covers servers 0-3: 400 players in 38 ranges
+      From backup: server 3
+
+        Score        Rank      Percentile  True rank
+      100,000  110 to 184  54.25 to 72.75        154
+
+    Answer from server 1
+      Covers servers 0-3: 400 players in 37 ranges
+
+        Score        Rank      Percentile  True rank
+      100,000  106 to 186  53.75 to 73.75        154
+
+    """
+}
+
+test "the answer that covers the most servers once it's restored comes first" {
   (flag, order) = each(("", [0, 2, 1]), ("--restore", [2, 0, 1]))
-  with_tool(() => {
-    fleet = "--servers 5 --players 0 --crash 3-4@1h --loss 50 --tries 1 --seed 11"
-    text = run_command("{fleet} {flag}").stdout
-    expect text.lines().flat_map(line => servers_after(line, "Answer from")) == order
-  })
-}
-
-// Reads a list from the report, such as that in "Covers servers 0-2, 5: ". It's empty if the label
-// isn't there.
-fn servers_after(text: Str, label: Str) -> List<Int> {
-  rest = text.cut_text("{label} server").1 else return []
-  var ids = List<Int>()
-  for run in rest.cut('\n').0.cut(':').0.trim_prefix("s").split(',') {
-    ends = run.trim().split('-').map(end => end.to_int() else panic("a server is a number"))
-    for id in ends[0]..=ends[ends.size - 1] { ids.push(id) }
-  }
-
-  ids
-}
-
-// The lines that say what this server's answer covers. They're empty if it gives no answer.
-fn heading_of(text: Str, id: Int) -> Text {
-  text.split_text("\n\n").first_where(part => servers_after(part, "Answer from").has(id)) else ""
+  fleet = "--servers 5 --players 0 --crash 3-4@1h --loss 50 --tries 1 --seed 11"
+  text = printed("{fleet} {flag}")
+  expect text.lines().flat_map(line => servers_after(line, "Answer from")) == order
 }
 
 test "--restore adds the crashed servers to each survivor's answer, and leaves the run alone" (
@@ -710,28 +578,26 @@ test "--restore adds the crashed servers to each survivor's answer, and leaves t
   time: Small,
   loss: Percent,
   seed: Int,
-) with scenarios {
+) {
   ids = List.filled_by(others + 1, id => id)
   faults = "--crash 0@{time * 20}ms --crashes {count % ids.size} --loss {loss} --seed {seed}"
-  with_tool(() => {
-    command = "--servers {ids.size} --players 0 --tries 2 {faults} --trace"
-    without = run_command(command).stdout
-    text = run_command("{command} --restore").stdout
-    expect text.cut_text("Answer from").0 == without.cut_text("Answer from").0
-    crashed = servers_after(text, "Crashed:")
-    expect crashed.size == 1 + count % ids.size and crashed.all(id => heading_of(text, id) == "")
-    for survivor in ids.filter(id => not crashed.has(id)) {
-      had = servers_after(heading_of(without, survivor), "Covers")
-      covered = ids.filter(id => had.has(id) or crashed.has(id))
-      heading = heading_of(text, survivor)
-      expect servers_after(heading, "Covers") == covered
-      expect servers_after(heading, "From backup:") == crashed.filter(id => not had.has(id))
-      expect servers_after(heading, "Leaves out") == ids.filter(id => not covered.has(id))
-    }
-  })
+  command = "--servers {ids.size} --players 0 --tries 2 {faults} --trace"
+  without = printed(command)
+  text = printed("{command} --restore")
+  expect text.cut_text("Answer from").0 == without.cut_text("Answer from").0
+  crashed = servers_after(text, "Crashed:")
+  expect crashed.size == 1 + count % ids.size and crashed.all(id => heading_of(text, id) == "")
+  for survivor in ids.filter(id => not crashed.has(id)) {
+    had = servers_after(heading_of(without, survivor), "Covers")
+    covered = ids.filter(id => had.has(id) or crashed.has(id))
+    heading = heading_of(text, survivor)
+    expect servers_after(heading, "Covers") == covered
+    expect servers_after(heading, "From backup:") == crashed.filter(id => not had.has(id))
+    expect servers_after(heading, "Leaves out") == ids.filter(id => not covered.has(id))
+  }
 }
 
-test "an option that's out of range is refused" with scenarios {
+test "an option that's out of range is refused" {
   (option, value) = each(
     ("--servers", "0"),
     ("--players", "-1"),
@@ -753,13 +619,10 @@ test "an option that's out of range is refused" with scenarios {
     ("--tries", "0"),
   )
 
-  with_tool(() => {
-    result = run_command("{option} {value}")
-    expect result.exit_code == 2 and result.stdout == "" and result.stderr.contains(option)
-  })
+  expect refusal("{option} {value}").contains(option)
 }
 
-test "a run that's over a limit is refused, and told what the limit is" with scenarios {
+test "a run that's over a limit is refused, and told what the limit is" {
   servers = "--servers must be 1 to 4096"
   players = "--players must be 0 to 200000000"
   product = "must be at most 4096000, so lower --servers, --ranges or --leaders"
@@ -779,27 +642,24 @@ test "a run that's over a limit is refused, and told what the limit is" with sce
     ("--ranges 9223372036854775807 --leaders 9223372036854775807", product),
   )
 
-  with_tool(() => { expect refusal(arguments).contains("{message} (see --help)") })
+  expect refusal(arguments).contains("{message} (see --help)")
 }
 
-test "a huge --ranges is fine for a few players, even with the most servers" with scenarios {
-  with_tool(() => {
-    size = "--servers 4096 --players 1000 --ranges 9223372036854775807"
-    result = run_command("{size} --crash 1-4095 --tries 1 --score 999999")
-    expect result.exit_code == 0
-      and result.stdout.lines() == [
-        "Messages: 4,095 sent, 0 lost, 0 duplicated",
-        "Crashed: servers 1-4095",
-        "The last answer was ready after 7.8s.",
-        "",
-        "Answer from server 0",
-        "  Covers server 0: 1 player in 1 range",
-        "  Leaves out servers 1-4095",
-        "",
-        "    Score  Rank  Percentile  True rank",
-        "  999,999     1      100.00          1",
-      ]
-  })
+test "a huge --ranges is fine for a few players, even with the most servers" {
+  size = "--servers 4096 --players 1000 --ranges 9223372036854775807"
+  expect printed("{size} --crash 1-4095 --tries 1 --score 999999") == """
+    Messages: 4,095 sent, 0 lost, 0 duplicated
+    Crashed: servers 1-4095
+    The last answer was ready after 7.8s.
+
+    Answer from server 0
+      Covers server 0: 1 player in 1 range
+      Leaves out servers 1-4095
+
+        Score  Rank  Percentile  True rank
+      999,999     1      100.00          1
+
+    """
 }
 
 type Positive = Int where it >= 1
