@@ -194,26 +194,29 @@ test "a server can get 1,000 tries" {
     """
 }
 
-test "any other --tries than 1 to 1,000 is refused, and told that range" {
+const tries_refusal = "rank: --tries must be 1 to 1000 (see --help)\n"
+
+test "a run is refused for its tries if and only if they're outside 1 to 1,000" (drawn: i128) {
+  faults = each("", "--crash 5", "--servers 1", "--servers 2048 --crashes 9 --loss 100 --restore")
+  for tries in [drawn, drawn % 2000, 0, 1, 1000, 1001] {
+    arguments = "{faults} --tries {tries}"
+    expected = if 1 <= tries <= 1000 { some(Int(tries)) } else { none }
+    expect accepted(arguments).map(options => Int(options.tries)) == expected
+    if expected is none { expect refusal(arguments) == tries_refusal }
+  }
+}
+
+test "a --tries that's too large, too long or not a whole number is told the range" {
   arguments = each(
     "--servers 2 --players 10 --tries 1001",
     "--crash 5 --tries 1000000000",
     "--tries 99999999999999999999",
     "--tries -99999999999999999999",
-    "--tries 0",
     "--tries 1.5",
     "--tries forever",
   )
 
-  expect refusal(arguments) == "rank: --tries must be 1 to 1000 (see --help)\n"
-}
-
-test "a run is refused for its tries if and only if they're outside 1 to 1,000" (drawn: i128) {
-  faults = each("", "--crash 5", "--servers 1", "--servers 2048 --crashes 9 --loss 100 --restore")
-  for tries in [drawn, drawn % 2000, 0, 1, 1000, 1001] {
-    expected = if 1 <= tries <= 1000 { some(Int(tries)) } else { none }
-    expect accepted("{faults} --tries {tries}").map(options => Int(options.tries)) == expected
-  }
+  expect refusal(arguments) == tries_refusal
 }
 
 test "--help gives the range of --tries" {
@@ -616,7 +619,6 @@ test "an option that's out of range is refused" {
     ("--loss", "101"),
     ("--duplicates", "101"),
     ("--delay", "0ms"),
-    ("--tries", "0"),
   )
 
   expect refusal("{option} {value}").contains(option)
