@@ -98,6 +98,7 @@ test "a run that's over a limit is refused, and told what the limit is" {
     ("--servers 100000", servers),
     ("--servers 9223372036854775807 --crash 0-999999999999 --crashes 1", servers),
     ("--servers 9223372036854775808", servers),
+    ("--servers 99999999999999999999", servers),
     ("--players 200000001", players),
     ("--players 20000000000", players),
     ("--players 9223372036854775807", players),

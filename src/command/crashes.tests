@@ -82,6 +82,25 @@ test "a seed's random crashes stay the same when no server is named" {
     """
 }
 
+test "a server that's named twice is listed once, and is covered if it passed its summary on" {
+  fleet = "--servers 5 --players 0 --crash 1@50ms --crash 1@5ms --delay 1ms"
+  expect printed("{fleet} --score 7 --prize 10%") == """
+    Messages: 33 sent, 0 lost, 0 duplicated
+    Crashed: server 1
+    The last answer was ready after 606ms.
+
+    Answer from servers 0, 2-4
+      Covers servers 0-4: 0 players in 0 ranges
+
+      Score  Rank  Percentile  True rank
+          7     1           -          1
+
+        Prize  Places     Cutoff score  True cutoff
+      top 10%       0  too few players            -
+
+    """
+}
+
 test "the last answer isn't that of a server which went on to crash" {
   text = printed("--servers 3 --players 9 --crash 1@1s --trace")
   expect text.contains(" 54ms  server 0 has its answer")

@@ -48,6 +48,22 @@ test "a server can get 1,000 tries" {
     """
 }
 
+test "only the last --tries counts, so only it has to be in range" {
+  expect printed("--servers 2 --players 10 --crash 0 --tries 5000 --tries 3 --prize 1") == """
+    Messages: 3 sent, 0 lost, 0 duplicated
+    Crashed: server 0
+    The last answer was ready after 300ms.
+
+    Answer from server 1
+      Covers server 1: 5 players in 5 ranges
+      Leaves out server 0
+
+      Prize  Places  Cutoff score  True cutoff
+      top 1       1       163,017      163,017
+
+    """
+}
+
 test "--delay can make messages too slow to be waited for" {
   expect small_run("--delay 1ms").contains("was ready after 4ms.")
   expect small_run("--delay 1h").count("Answer from server ") == 4
@@ -77,4 +93,41 @@ test "on a slow network, a server goes back to the only survivor in the other ha
   text = printed("--servers 32 --players 0 {faults} --trace")
   expect text.contains("server 0 in round 5 hears that server 16 is busy, and goes back to it\n")
   expect text.contains("server 0 in round 5 merges the summary from server 16\n")
+}
+
+test "on a slow network, one server goes back to a busy partner and another gives up" {
+  fleet = "--servers 4 --players 8 --crash 3 --delay 90ms --tries 1 --seed 28"
+  expect printed("{fleet} --trace --prize 1") == """
+         0ms  server 3 crashes
+        15ms  server 0 in round 1 merges the summary from server 1
+       100ms  server 1 in round 1 has nobody left to ask, and moves on
+       100ms  server 2 in round 1 has nobody left to ask, and moves on
+       115ms  server 0 in round 2 hears nothing, and turns to server 3
+       131ms  server 0 in round 2 hears that server 2 is busy, and goes back to it
+       157ms  server 0 in round 2 merges the summary from server 2
+       157ms  server 0 has its answer, which covers 3 servers
+       171ms  server 2 in round 2 merges the summary from server 0
+       171ms  server 2 has its answer, which covers 3 servers
+       200ms  server 1 in round 2 hears nothing, and turns to server 2
+       300ms  server 1 in round 2 has nobody left to ask, and moves on
+       300ms  server 1 has its answer, which covers 1 server
+    Messages: 14 sent, 0 lost, 0 duplicated
+    Crashed: server 3
+    The last answer was ready after 300ms.
+
+    Answer from servers 0, 2
+      Covers servers 0-2: 6 players in 6 ranges
+      Leaves out server 3
+
+      Prize  Places  Cutoff score  True cutoff
+      top 1       1       298,644      298,644
+
+    Answer from server 1
+      Covers server 1: 2 players in 2 ranges
+      Leaves out servers 0, 2-3
+
+      Prize  Places  Cutoff score  True cutoff
+      top 1       1        93,994       93,994
+
+    """
 }

@@ -26,6 +26,27 @@ test "a restored server's players count in the ranks and prizes" {
     """
 }
 
+test "a crashed server that an answer already covers doesn't come from its backup" {
+  fleet = "--servers 8 --players 800 --crash 5 --crash 2@45ms"
+  expect printed("{fleet} --restore --score 250000 --prize 800 --prize 801") == """
+    Messages: 98 sent, 0 lost, 0 duplicated
+    Crashed: servers 2, 5
+    The last answer was ready after 1.246s.
+
+    Answer from servers 0-1, 3-4, 6-7
+      Covers servers 0-7: 800 players in 799 ranges
+      From backup: server 5
+
+        Score  Rank  Percentile  True rank
+      250,000    63       92.25         63
+
+        Prize  Places     Cutoff score  True cutoff
+      top 800     800            8,077        8,077
+      top 801     801  too few players            -
+
+    """
+}
+
 test "a restored server's players are on the board" {
   expect printed("--servers 8 --players 800 --crash 0 --leaders 10 --board 3 --restore") == """
     Messages: 108 sent, 0 lost, 0 duplicated
@@ -179,6 +200,29 @@ test "answers that cover the same servers stay apart if their backups differ" {
 
         Score        Rank      Percentile  True rank
       100,000  106 to 186  53.75 to 73.75        154
+
+    """
+}
+
+test "answers with different backups stay apart even if their tables are the same" {
+  fleet = "--servers 4 --players 400 --ranges 40 --crash 3@1s --loss 30 --tries 2 --seed 4"
+  expect printed("{fleet} --prize 10% --restore") == """
+    Messages: 24 sent, 6 lost, 0 duplicated
+    Crashed: server 3
+    The last answer was ready after 236ms.
+
+    Answer from servers 0, 2
+      Covers servers 0-3: 400 players in 38 ranges
+      From backup: server 3
+
+        Prize  Places        Cutoff score  True cutoff
+      top 10%      40  125,000 to 249,999      183,000
+
+    Answer from server 1
+      Covers servers 0-3: 400 players in 37 ranges
+
+        Prize  Places        Cutoff score  True cutoff
+      top 10%      40  125,000 to 249,999      183,000
 
     """
 }
