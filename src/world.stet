@@ -1,5 +1,5 @@
-// The made-up players. Only the simulator sees all of their scores, which lets it show the truth
-// beside each answer.
+// The made-up players. Only the simulator sees all of their scores, which lets it work out the
+// truth about each answer.
 import parallel
 import random
 import ./digest { Score, SizeLimit, count_above, max_score }
@@ -61,64 +61,4 @@ pub fn World.summaries(self, limit: SizeLimit, leader_limit: LeaderCount = 0) ->
   claim every id, own in result { own.is_first_of(id, origin) }
 
   parallel.filled_by(@scores.size, id => Summary.of(id, @scores[id], limit, leader_limit))
-}
-
-pub fn World.true_rank(self, among: [ServerId], score: Score) -> Int {
-  proved require every id in among { id < @scores.size }
-  claim result == 1 + @players_above(among, score)
-
-  var ahead = 0
-  for id in among { ahead += higher_scores(@scores[id], score) }
-
-  1 + ahead
-}
-
-fn higher_scores(rising: [Score], score: Score) -> Int {
-  proved require rising.is_sorted()
-  claim result == count_above(rising, score)
-
-  first_higher = rising.partition_point(other => other <= score)
-  rising.size - first_higher
-}
-
-// The true rank of every score, from one pass over these servers' players.
-pub fn World.true_ranks(self, among: [ServerId]) -> List<Int> {
-  proved require every id in among { id < @scores.size }
-  claim result.size == max_score + 1
-  claim every score, rank in result { rank == 1 + @players_above(among, score) }
-
-  // Each item starts as the number of players who have that score.
-  var ranks = List.filled(max_score + 1, 0)
-  for at, id in among {
-    invariant every score, count in ranks { count == @players_at(among[..at], score) }
-
-    add_counts(edit ranks, @scores[id])
-  }
-
-  // From the best score down, each count gives way to a rank.
-  var ahead = 0
-  for score in reverse 0..ranks.size {
-    invariant ahead == @players_above(among, score - 1)
-    invariant every lower in 0..score { ranks[lower] == @players_at(among, lower) }
-    invariant every done in score..ranks.size { ranks[done] == 1 + @players_above(among, done) }
-
-    tied = ranks[score]
-    ranks[score] = 1 + ahead
-    ahead += tied
-  }
-
-  ranks
-}
-
-spec fn World.players_at(self, among: [ServerId], score: Int) -> Int {
-  @players_above(among, score - 1) - @players_above(among, score)
-}
-
-fn add_counts(edit counts: [Int], scores: [Score]) {
-  proved require counts.size == max_score + 1
-  claim every mark, count in counts {
-    count == (old counts)[mark] + count_above(scores, mark - 1) - count_above(scores, mark)
-  }
-
-  for score in scores { counts[score] += 1 }
 }
