@@ -1,5 +1,6 @@
 import random
 import ./network { Crash, Faults, Percent }
+import ./summary { merge_all }
 import ./world { World }
 
 type SmallFleet = Size where 1 <= it <= 12
@@ -24,11 +25,7 @@ test "backups are added one at a time, lowest server first" {
   :answered(original, _) = fates[2] else panic("server 2 stays up")
   (order, is_expected) = each(([0, 1, 3], true), ([3, 1, 0], false))
   own = world.summaries(16, 5)
-  var by_hand = original.value
-  for id in order {
-    by_hand = by_hand.merge(own[id]) else panic("the ids differ")
-  }
-
+  by_hand = merge_all([original.value] + order.map(id => own[id]))
   restored = restore(original, fates).summary
   expect world.scores[2].all(score => restored.rank(score) == by_hand.rank(score)) == is_expected
 }

@@ -1,5 +1,6 @@
 import random
-import ./network { Crash, Fate, Faults }
+import ./groups { answered }
+import ./network { Crash, Faults }
 
 test servers {
   [3]                => "server 3"
@@ -59,13 +60,6 @@ test "servers with different coverage give separate answers" {
   }
 }
 
-fn answered(world: World, covered: [ServerId]) -> Fate {
-  own = world.summaries(40)
-  var all = own[covered[0]]
-  for id in covered[1..] { all = all.merge(own[id]) else panic("the ids differ") }
-  :answered(Frozen.of(all), 0s)
-}
-
 test "each answer is printed once, and the one that covers the most servers comes first" {
   world = World.make_up(5, 50, 1)
   coverages: List<List<ServerId>> = [[0, 1], [1], [2, 3, 4], [2, 3], [2, 3, 4]]
@@ -90,12 +84,6 @@ test "each answer is printed once, and the one that covers the most servers come
       Leaves out servers 0, 2-4
 
     """
-}
-
-test "answers are told apart by any server that they cover, even in a large fleet" {
-  world = World.make_up(130, 0, 1)
-  fates = [answered(world, [0, 1, 128]), answered(world, [0, 1, 129])]
-  expect groups.to_report(fates, restore: false).map(group => group.holders) == [[0], [1]]
 }
 
 test "with no players there's a rank, but no percentile or cutoff" {

@@ -1,11 +1,9 @@
-import ./summary { Origin }
+import ./summary { Origin, merge_all }
 
 fn own(id: ServerId) -> Summary { Summary.of(id, [500], 8) }
 
 fn reply(round: Size, ids: [ServerId]) -> Message {
-  var all = own(ids[0])
-  for id in ids[1..] { all = all.merge(own(id)) else panic("the ids differ") }
-  :reply(round, Frozen.of(all))
+  :reply(round, Frozen.of(merge_all(ids.map(id => own(id)))))
 }
 
 fn shown(actions: [Action]) -> Text {

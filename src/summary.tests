@@ -1,5 +1,12 @@
 fn merged(a: Summary, b: Summary) -> Summary { a.merge(b) else panic("they don't overlap") }
 
+// Merges them one at a time, in the order given. Other modules' tests use this too.
+pub fn merge_all(summaries: [Summary]) -> Summary {
+  var all = summaries[0]
+  for next in summaries[1..] { all = merged(all, next) }
+  all
+}
+
 test "a merge covers both sides, and fits the limit" {
   both = merged(Summary.of(0, [10, 20, 30], 3), Summary.of(70, [40, 50], 3))
   expect both.covered.list() == [0, 70]
