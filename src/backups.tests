@@ -1,4 +1,5 @@
 import random
+import ./model { expect_truthful }
 import ./network { Crash, Faults, Percent }
 import ./summary { merge_all }
 import ./world { World }
@@ -30,20 +31,6 @@ test "backups are added one at a time, lowest server first" {
   expect world.scores[2].all(score => restored.rank(score) == by_hand.rank(score)) == is_expected
 }
 
-// Checks an answer against the raw scores of the servers that it lists.
-fn expect_truthful(answer: Summary, world: World) {
-  var everyone = answer.covered.list().flat_map(id => world.scores[id].map(score => (score, id)))
-  everyone.sort_by(((score, id)) => (-score, id))
-  expect answer.digest.players == everyone.size and answer.digest.range_count() <= 16
-  expect answer.leaders.best.map(leader => (leader.score, leader.server)) == everyone.first_items(5)
-  for at in 0..everyone.size by 7 {
-    score = everyone[at].0
-    rank = answer.rank(score)
-    expect rank.low <= 1 + everyone.count(((other, _)) => other > score) <= rank.high
-    expect answer.cutoff(at + 1) is some(range) and range.low <= score <= range.high
-  }
-}
-
 test "whatever fails, an answer gains just the crashed servers that it lacked, and stays true" (
   fleet: SmallFleet,
   crash_times: [u8?; 12],
@@ -61,6 +48,6 @@ test "whatever fails, an answer gains just the crashed servers that it lacked, a
     restored = restore(original, fates)
     expect restored.from_backup == lacked
     expect restored.summary.covered.list() == (original.covered.list() + lacked).sorted()
-    expect_truthful(restored.summary.value, world)
+    expect_truthful(restored.summary.value, world.scores, ranges: 16, leader_limit: 5)
   }
 }

@@ -1,7 +1,7 @@
 import random
+import ./model { true_rank }
 
 fn exactly(number: Int) -> Bounds { Bounds { low: number, high: number } }
-fn true_rank(scores: [Score], score: Score) -> Int { 1 + scores.count(other => other > score) }
 
 test "equal scores share a rank" {
   digest = Digest.of([50, 70, 0, 70, max_score], 10)

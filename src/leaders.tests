@@ -1,4 +1,5 @@
 import random
+import ./model { best_first, expect_leaders }
 
 fn Leaders.pairs(self) -> List<(Int, Int)> { @best.map(player => (player.score, player.server)) }
 
@@ -30,13 +31,9 @@ test "in any order of merging, the leaders are the top of one sorted list" (
   // With three different scores, nearly every cut falls in a tie.
   spread = each(3, 1_000_000)
   limit = each(Int(room) % 12, Int.max_value())
-  var parts = List<Leaders>(), everyone = List<(Int, Int)>(), rng = random.new(seed)
-  for server, own in drawn {
-    scores: List<Score> = own.map(score => score % spread)
-    parts.push(Leaders.of(server, scores, limit))
-    for score in scores { everyone.push((score, server)) }
-  }
-
+  scores: List<List<Score>> = drawn.map(own => own.map(score => score % spread))
+  ids: List<ServerId> = List.filled_by(scores.size, id => id)
+  var parts = ids.map(id => Leaders.of(id, scores[id], limit)), rng = random.new(seed)
   while parts.size > 1 {
     one = parts.swap_remove(rng.below(parts.size))
     another = parts.swap_remove(rng.below(parts.size))
@@ -44,8 +41,5 @@ test "in any order of merging, the leaders are the top of one sorted list" (
   }
 
   all = parts.first() else return
-  everyone.sort_by(((score, server)) => (-score, server))
-  top = everyone.first_items(limit)
-  expect all.pairs() == top
-  expect all.ties == everyone[top.size..].count(((score, _)) => top.last()?.0 == score)
+  expect_leaders(all, best_first(scores, ids), limit)
 }

@@ -1,4 +1,5 @@
 import ./digest { Score, max_score }
+import ./model { best_first, expect_leaders, expect_truthful }
 
 type SmallFleet = Size where 1 <= it <= 20
 type Millis = Int where 0 <= it <= 1500
@@ -8,6 +9,8 @@ fn scores_of(id: ServerId) -> List<Score> {
   var rng = random.new(id)
   List.filled_by(id * 5 % 7, at => rng.between(0, if at % 2 == 0 { 3 } else { max_score }))
 }
+
+fn fleet_scores(fleet: Size) -> List<List<Score>> { List.filled_by(fleet, id => scores_of(id)) }
 
 fn firsts(fleet: Size, leader_limit: Size = 0) -> List<Summary> {
   List.filled_by(fleet, id => Summary.of(id, scores_of(id), 24, leader_limit))
@@ -23,17 +26,6 @@ fn coverage(outcome: Outcome) -> List<List<ServerId>?> {
 
 fn crashes_in(fleet: Size, drawn: [(u8, Millis)]) -> List<Crash> {
   drawn.map(((id, ms)) => Crash { server: Int(id) % fleet, at: Duration.from_ms(ms) })
-}
-
-// Checks an answer against the raw scores of the servers that it lists.
-fn expect_truthful(answer: Summary) {
-  scores = answer.covered.list().flat_map(id => scores_of(id)).sorted().reversed()
-  expect answer.digest.players == scores.size and answer.digest.range_count() <= 24
-  for at in 0..scores.size by 5 {
-    rank = answer.digest.rank(scores[at])
-    expect rank.low <= 1 + scores.count(other => other > scores[at]) <= rank.high
-    expect answer.digest.cutoff(at + 1) is some(range) and range.low <= scores[at] <= range.high
-  }
 }
 
 test "with no faults, every answer covers the whole fleet" {
@@ -91,7 +83,7 @@ test "whenever a server crashes, it leaves a backup of just its own players" {
   fate = play(4, Faults { crashes, max_delay: 1ms }).fates[1]
   :crashed(backup, _) = fate else panic("it was told to crash")
   expect backup.covered.list() == [1]
-  expect_truthful(backup.value)
+  expect_truthful(backup.value, fleet_scores(4), ranges: 24, leader_limit: 0)
 }
 
 test "on a sound network, each survivor's answer covers every survivor" (
@@ -128,7 +120,7 @@ test "whatever fails, each survivor has a true answer, and no overlap is ever of
     expect (fate is :crashed(_, _)) == crashes.any(crash => crash.server == id)
     if fate is :answered(answer, _) {
       expect answer.covered.has(id)
-      expect_truthful(answer.value)
+      expect_truthful(answer.value, fleet_scores(fleet), ranges: 24, leader_limit: 0)
     }
   }
 }
@@ -158,10 +150,6 @@ test "whatever fails, an answer's leaders are the best players of the servers th
   faults = Faults { crashes: crashes_in(fleet, drawn), loss, duplicates, max_delay: 150ms }
   for fate in run_unwatched(firsts(fleet, limit), 3, faults, random.new(seed)).fates {
     :answered(answer, _) = fate else continue
-    var everyone = answer.covered.list().flat_map(id => scores_of(id).map(score => (score, id)))
-    everyone.sort_by(((score, id)) => (-score, id))
-    top = everyone.first_items(limit)
-    expect answer.leaders.best.map(leader => (leader.score, leader.server)) == top
-    expect answer.leaders.ties == everyone[top.size..].count(((score, _)) => top.last()?.0 == score)
+    expect_leaders(answer.leaders, best_first(fleet_scores(fleet), answer.covered.list()), limit)
   }
 }

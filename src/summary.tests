@@ -1,3 +1,5 @@
+import ./model { true_rank }
+
 fn merged(a: Summary, b: Summary) -> Summary { a.merge(b) else panic("they don't overlap") }
 
 // Merges them one at a time, in the order given. Other modules' tests use this too.
@@ -40,7 +42,7 @@ fn expect_narrowed(answer: Summary, scores: [Score], leader_limit: Int) {
   last = falling.first_items(leader_limit).last() else 1_000_000
   known = falling.count(score => score >= last)
   for score in falling.flat_map(own => [own - 1, own, own + 1]).filter_map(near => Score.of(near)) {
-    truth = 1 + falling.count(other => other > score)
+    truth = true_rank(scores, score)
     rough = answer.digest.rank(score)
     (low, high) = if score >= last {
       (truth, truth)

@@ -1,3 +1,4 @@
+import ./model { true_rank }
 import ./world { world_of }
 
 test "the truth is what one sorted list of those servers' scores says" (
@@ -17,10 +18,9 @@ test "the truth is the same when there are so many questions that every score is
 }
 
 fn expect_truth(truth: Truth, scores: [Score]) {
-  best_first = scores.sorted().reversed()
-  for at, score in best_first {
+  for at, score in scores.sorted().reversed() {
     for near in [score, max(score - 1, 0), min(score + 1, max_score)] {
-      expect truth.rank(near) == 1 + best_first.count(other => other > near)
+      expect truth.rank(near) == true_rank(scores, near)
     }
 
     expect truth.cutoff(at + 1) == score

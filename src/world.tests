@@ -1,3 +1,5 @@
+import ./model { true_rank }
+
 // Lets a test choose each server's scores.
 pub fn world_of(scores: [List<Score>]) -> World {
   World { scores: scores.map(own => own.sorted()) }
@@ -13,7 +15,7 @@ test "each server starts with a summary of its own scores" (seed: Int) {
   for id, own in world.summaries(8) {
     expect own.covered.list() == [id] and own.digest.players == world.scores[id].size
     for score in world.scores[id] {
-      expect own.digest.rank(score).high == 1 + world.scores[id].count(other => other > score)
+      expect own.digest.rank(score).high == true_rank(world.scores[id], score)
     }
   }
 }
@@ -26,7 +28,7 @@ test "a first summary stands for all of its server's scores, even when they're c
     expect own.digest.limit == 200 and own.digest.range_count() <= 200
     for at in 0..scores.size by 100 {
       rank = own.digest.rank(scores[at])
-      expect rank.low <= 1 + scores.count(other => other > scores[at]) <= rank.high
+      expect rank.low <= true_rank(scores, scores[at]) <= rank.high
     }
   }
 }
