@@ -5,7 +5,7 @@ import random
 import ./agenda { Agenda, Event }
 import ./rounds { round_count }
 import ./server { Action, Message, Server, Tries, is_response }
-import ./setting { Setting }
+import ./setting { Setting, half_retry_micros, retry_micros }
 import ./summary { ServerId, Summary, origin_of }
 
 part proofs/network
@@ -310,7 +310,8 @@ pub fn run(
 
   // Whatever fails, nobody waits for longer than this.
   spec doublings = round_count((old summaries).size)
-  spec deadline = doublings * (faults.max_delay.micros() + 100_000 + 100_000 * doublings * tries)
+  spec longest_round = faults.max_delay.micros() + retry_micros() * (1 + doublings * tries)
+  spec deadline = doublings * longest_round
   claim every fate in result.fates {
     if fate is :answered(_, at) { at.micros() <= deadline }
   }

@@ -10,7 +10,7 @@ must only panic explicitly
 import ./rounds { FleetSize, Round, is_schedule }
 import ./setting {
   Setting, deadlines_rise, halves_never_overlap, may_go_on_without, may_hold_merged, may_hold_own,
-  round_has_room,
+  retry_micros, round_has_room,
 }
 import ./summary { ServerId, Summary }
 
@@ -72,7 +72,7 @@ pub type Server {
 
 // It hasn't slept through its alarm, and the clock hasn't gone back since it set it.
 pub spec fn Server.is_on_time(self, now: Duration) -> Bool {
-  if @alarm is some(due) { now <= due and due.micros() <= now.micros() + 100_000 }
+  if @alarm is some(due) { now <= due and due.micros() <= now.micros() + retry_micros() }
 }
 
 // It has asked this dependable server, and has heard nothing since.
@@ -90,7 +90,7 @@ pub spec fn Server.owes_every_try(self, contact: ServerId) -> Bool {
 // It has finished, or has just asked everyone that it awaits and set its alarm.
 pub spec fn Server.has_acted(self, now: Duration, actions: [Action]) -> Bool {
   due = @alarm else return true
-  due.micros() == now.micros() + 100_000 and every contact: ServerId {
+  due.micros() == now.micros() + retry_micros() and every contact: ServerId {
     if @awaits(contact) { has_request(actions, contact, @round()) }
   }
 }

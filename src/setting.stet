@@ -6,6 +6,13 @@ import ./summary { Origin, ServerId, Summary }
 
 part proofs/setting
 
+// How long a server waits before it asks again. The claims have this number apart from the code's
+// `server.retry_interval`, so that a slip in one can't change both.
+pub spec fn retry_micros() -> Int { 100_000 }
+
+// On a sound network a message takes less than this, so a request and its response beat the retry.
+pub spec fn half_retry_micros() -> Int { retry_micros() / 2 }
+
 // What stays the same throughout a run.
 pub spec data Setting {
   fleet: Size,
@@ -26,7 +33,7 @@ pub spec fn Setting.is_dependable(self, id: ServerId) -> Bool {
 // alarm, and then for every try of every wave.
 pub spec fn Setting.deadline(self, round: Int) -> Int {
   opaque
-  round * (@max_delay.micros() + 100_000 + 100_000 * round_count(@fleet) * @tries)
+  round * (@max_delay.micros() + retry_micros() + retry_micros() * round_count(@fleet) * @tries)
 }
 
 pub spec fn Setting.last_deadline(self) -> Int { @deadline(round_count(@fleet)) }
@@ -34,7 +41,7 @@ pub spec fn Setting.last_deadline(self) -> Int { @deadline(round_count(@fleet)) 
 // The latest that a server's alarm can be set for, with time left for its remaining tries.
 pub spec fn Setting.latest_alarm(self, round: Int, wave: Int, unanswered: Int) -> Int {
   if round >= round_count(@fleet) { return @deadline(round) }
-  @deadline(round + 1) - 100_000 * ((round_count(@fleet) - wave) * @tries - unanswered)
+  @deadline(round + 1) - retry_micros() * ((round_count(@fleet) - wave) * @tries - unanswered)
 }
 
 // Server `id` may start this round with this summary. It has real scores, from that server's group

@@ -30,7 +30,7 @@ spec fn is_alarm(event: Event, id: ServerId, due: Duration) -> Bool {
   event.server == id and event.at == due and event.input is :alarm
 }
 
-// A message that was sent `now` arrives within 50ms.
+// A message that was sent `now` arrives within half a retry interval.
 spec fn is_on_its_way(
   events: [Event],
   from: ServerId,
@@ -40,7 +40,7 @@ spec fn is_on_its_way(
 ) -> Bool {
   any event in events {
     event.server == to
-      and event.at.micros() < now.micros() + 50_000
+      and event.at.micros() < now.micros() + half_retry_micros()
       and event.input is :message(sender, sent)
       and sender == from
       and identical(sent, message)
@@ -72,7 +72,7 @@ spec fn is_lifeline(
     about == round
       and from == id
       and event.server == contact
-      and event.at.micros() + 50_000 <= due.micros()
+      and event.at.micros() + half_retry_micros() <= due.micros()
   } else {
     is_response(message, round) and event.server == id and event.at < due
   }
@@ -103,7 +103,7 @@ spec fn is_settled(setting: Setting, taken: Event, events: [Event]) -> Bool {
   if setting.is_dependable(taken.server) and taken.input is :message(from, :request(round)) {
     any event in events {
       event.server == from
-        and event.at.micros() < taken.at.micros() + 50_000
+        and event.at.micros() < taken.at.micros() + half_retry_micros()
         and event.input is :message(_, response)
         and is_response(response, round)
     }

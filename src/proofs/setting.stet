@@ -61,6 +61,6 @@ pub proof fn deadlines_rise(setting: Setting, earlier: Int, later: Int) {
 // A server can start its tries again on any busy message that was sent in time.
 pub proof fn round_has_room(setting: Setting, round: Int, wave: Int) {
   require round < round_count(setting.fleet), wave >= 0
-  claim setting.deadline(round) + setting.max_delay.micros() + 100_000
+  claim setting.deadline(round) + setting.max_delay.micros() + retry_micros()
     <= setting.latest_alarm(round, wave, 0)
 }
