@@ -33,6 +33,18 @@ pub spec fn count_above(scores: [Score], mark: Int) -> Int { scores.count(score 
 // The most players that folding may put in one range. It's enough for any digest to fit its limit.
 pub fn range_cap(players: Size, limit: SizeLimit) -> Size { 4 * players / limit }
 
+// How many times `all_scores` has to be halved to get down to a single score.
+spec fn levels() -> Int { 20 }
+
+// The most places that can be in doubt about one score. It's in one wider range on each level at
+// most, and each of those holds up to 4 * players / limit. That's written out here, and not taken
+// from `range_cap`, so that a slip there can't loosen the claims too.
+pub spec fn rank_slack(players: Int, limit: Int) -> Int {
+  require limit >= 1
+
+  levels() * (4 * players / limit)
+}
+
 // Returns an exact digest, which isn't compressed yet.
 pub fn Digest.of(scores: [Score], limit: SizeLimit) -> Digest {
   claim result.scores == scores and result.limit == limit
@@ -106,11 +118,9 @@ pub fn Digest.compress(edit self) {
 pub fn Digest.rank(self, score: Score) -> Bounds {
   claim result.low <= 1 + count_above(@scores, score) <= result.high
   claim 1 <= result.low and result.high <= @players + 1
+  claim result.high - result.low <= rank_slack(@players, @limit)
 
-  // The bounds are close: a score is in 20 ranges that are wider than itself, at most.
-  claim result.high - result.low <= 20 * (4 * @players / @limit)
-
-  proof tree.doubt_is_small(@root, all_scores, 20, range_cap(@players, @limit), score)
+  proof tree.doubt_is_small(@root, all_scores, levels(), range_cap(@players, @limit), score)
   above = @root.players_above(all_scores, score)
   Bounds { low: above.least + 1, high: above.most + 1 }
 }
@@ -136,7 +146,7 @@ pub fn Digest.cutoff(self, places: Int) -> Bounds? {
 
   // The range is close: its lowest score misses a prize by at most `slack` places, and the score
   // just below its top wins one with less than that to spare.
-  spec slack = 20 * (4 * @players / @limit)
+  spec slack = rank_slack(@players, @limit)
   claim if result is some(range) { 1 + count_above(@scores, range.low) <= places + slack }
   claim if result is some(range) { 1 + count_above(@scores, range.high - 1) > places - slack }
 
@@ -150,8 +160,8 @@ pub fn Digest.cutoff(self, places: Int) -> Bounds? {
   if places < 1 or places > @players { return none }
   low = @lowest_winner(places, :best)
   high = @lowest_winner(places, :worst)
-  proof tree.doubt_is_small(@root, all_scores, 20, range_cap(@players, @limit), low)
-  proof tree.doubt_is_small(@root, all_scores, 20, range_cap(@players, @limit), high - 1)
+  proof tree.doubt_is_small(@root, all_scores, levels(), range_cap(@players, @limit), low)
+  proof tree.doubt_is_small(@root, all_scores, levels(), range_cap(@players, @limit), high - 1)
   Bounds { low, high }
 }
 

@@ -1,10 +1,11 @@
 // Percentiles and prizes, in the terms that players see.
-import ./digest { Bounds, Score, count_above }
+import ./digest { Bounds, Score, count_above, rank_slack }
 import ./summary { Summary }
 
 part proofs/standing
 
-// Shares of the players are in hundredths of a percent.
+// Shares of the players are in hundredths of a percent. The claims write 10_000 for themselves, so
+// that a slip here can't change them too.
 const everyone = 10_000
 
 pub type Share = Int where 1 <= it <= everyone
@@ -31,7 +32,8 @@ pub fn percentile(answer: Summary, score: Score) -> Bounds? {
         < 10_000 * (answer.digest.players + 1 - answer.rank(score).low)
   }
 
-  // So apart from that rounding, they're at most 80 / limit of the players apart.
+  // So apart from that rounding, they're at most `rank_slack` apart, which is 80 / limit of the
+  // players.
   claim if result is some(share) {
     (share.high - share.low - 2) * answer.digest.limit < 80 * 10_000
   }

@@ -1,6 +1,6 @@
 // What servers swap: a compressed digest, its best players, and the servers whose scores it covers.
 import bitset { BitSet }
-import ./digest { Bounds, Digest, Score, SizeLimit, count_above, is_cutoff }
+import ./digest { Bounds, Digest, Score, SizeLimit, count_above, is_cutoff, rank_slack }
 import ./leaders { LeaderCount, Leaders, players_on }
 
 pub type ServerId = Size
@@ -91,7 +91,7 @@ pub fn Summary.merge(self, other: Summary) -> Summary? {
 pub fn Summary.rank(self, score: Score) -> Bounds {
   spec truth = 1 + count_above(@digest.scores, score)
   claim @digest.rank(score).low <= result.low <= truth <= result.high <= @digest.rank(score).high
-  claim result.high - result.low <= 20 * (4 * @digest.players / @digest.limit)
+  claim result.high - result.low <= rank_slack(@digest.players, @digest.limit)
   claim if @leaders.last_score() is some(last) and score >= last {
     result.low == result.high
   } else {
