@@ -9,7 +9,7 @@ import ./leaders { LeaderCount }
 import ./network { Delay, Faults, Percent }
 import ./report { Questions }
 import ./standing { Prize }
-import ./summary { origin_of }
+import ./summary { Summary, origin_of }
 import ./world { World }
 
 // One process holds every server's scores and summaries, so the command limits the size of a run.
@@ -80,42 +80,10 @@ fn Options.faults(self, edit rng: random.Rng) -> Faults {
 }
 
 fn simulate_fleet(options: Options) -> Text {
-  // The run is the one that was asked for.
-  claim before network.run(firsts, tries, chosen, _, _) {
-    firsts.size == options.servers
-      and origin_of(firsts).limit == options.ranges
-      and origin_of(firsts).leader_limit == options.leaders
-      and origin_of(firsts).scores.sum(own => own.size) == options.players
-      and tries == options.tries
-      and chosen.loss == options.loss
-      and chosen.duplicates == options.duplicates
-      and chosen.max_delay == options.delay
-  }
-
-  claim before network.run(_, _, chosen, _, _) {
-    crashes.are_as_asked(chosen.crashes, options.crash, options.crashes)
-  }
-
-  // No scores are made up for a run that's too large.
-  claim before World.make_up(fleet, players, _) {
-    fleet <= 4096
-      and players <= 200_000_000
-      and fleet * (min(options.ranges, players) + min(options.leaders, players)) <= 4_096_000
-  }
-
-  // Nor for one whose tries are out of range.
-  claim before World.make_up(_, _, _) { 1 <= options.tries <= 1000 }
-
-  // With --restore, no answer that's reported leaves out a server that was made to crash.
+  claim before World.make_up(fleet, players, _) { options.is_within_limits(fleet, players) }
+  claim before network.run(firsts, tries, chosen, _, _) { options.asks_for(firsts, tries, chosen) }
   claim before report.coverage(answer, _, _) {
-    any network.run(_, _, chosen, _, _) returned _ {
-      every crash in chosen.crashes { not options.restore or answer.covered.has(crash.server) }
-    }
-  }
-
-  // Restored or not, each answer has the limits that were asked for.
-  claim before report.coverage(answer, _, _) {
-    answer.digest.limit == options.ranges and answer.leaders.limit == options.leaders
+    any network.run(_, _, chosen, _, _) returned _ { options.may_report(answer, chosen) }
   }
 
   made_up = World.make_up(options.servers, options.players, options.seed)
@@ -128,6 +96,36 @@ fn simulate_fleet(options: Options) -> Text {
 
   found = groups.to_report(outcome.fates, options.restore)
   report.overview(outcome) + report.answers(found, made_up, options.questions())
+}
+
+// No scores are made up for a run that's too large, or whose tries are out of range. The limits are
+// written out again here, so that a slip in a constant can't change the claim too.
+spec fn Options.is_within_limits(self, fleet: Int, players: Int) -> Bool {
+  fleet <= 4096
+    and players <= 200_000_000
+    and fleet * (min(@ranges, players) + min(@leaders, players)) <= 4_096_000
+    and 1 <= @tries <= 1000
+}
+
+// The run is the one that was asked for.
+spec fn Options.asks_for(self, firsts: [Summary], tries: Int, chosen: Faults) -> Bool {
+  firsts.size == @servers
+    and origin_of(firsts).limit == @ranges
+    and origin_of(firsts).leader_limit == @leaders
+    and origin_of(firsts).scores.sum(own => own.size) == @players
+    and tries == @tries
+    and chosen.loss == @loss
+    and chosen.duplicates == @duplicates
+    and chosen.max_delay == @delay
+    and crashes.are_as_asked(chosen.crashes, @crash, @crashes)
+}
+
+// Restored or not, each answer that's reported has the limits that were asked for. With --restore,
+// none leaves out a server that was made to crash.
+spec fn Options.may_report(self, answer: Summary, chosen: Faults) -> Bool {
+  answer.digest.limit == @ranges
+    and answer.leaders.limit == @leaders
+    and every crash in chosen.crashes { not @restore or answer.covered.has(crash.server) }
 }
 
 // Of a number that's too long for an Int, cli only says that it's out of range, and not what the
