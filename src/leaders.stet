@@ -109,6 +109,8 @@ pub fn Leaders.plus(self, other: Leaders) -> Leaders {
 pub fn Leaders.first(self, count: LeaderCount) -> Leaders {
   claim result.players == @players and result.limit == min(@limit, count)
 
+  // A merge already cuts the list to the lower limit and counts the ties again, and is proved to.
+  // So merging with nobody saves writing and proving that twice.
   @plus(Leaders { limit: count })
 }
 

@@ -16,6 +16,9 @@ import ./world { World }
 // The other modules work for any size.
 const max_servers = 4096
 const max_players = 200_000_000
+
+// Options' refusal spells this number out, since the message of a `where` can't use a constant. A
+// test checks that the two agree.
 const max_ranges_and_leaders = 4_096_000
 
 // Every try at a crashed server is simulated, so tries cost real time.

@@ -113,6 +113,10 @@ test "a run that's over a limit is refused, and told what the limit is" {
   expect refusal(arguments).contains("{message} (see --help)")
 }
 
+test "the limit on ranges and leaders that a refusal gives is the one that's enforced" {
+  expect refusal("--servers 2049").contains("at most {max_ranges_and_leaders},")
+}
+
 type Positive = Int where it >= 1
 
 test "a run is refused for its size if and only if it's over a limit" (

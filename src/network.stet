@@ -10,6 +10,7 @@ import ./summary { ServerId, Summary, origin_of }
 
 part proofs/network
 
+// The chance of a fault, as a whole number.
 pub type Percent = Int where 0 <= it <= 100, "must be from 0 to 100"
 pub type Delay = Duration where it >= 1ms, "must be at least 1ms"
 pub data Crash { server: ServerId, at: Duration } where at >= 0s

@@ -85,11 +85,12 @@ pub Prize is FromText {
 
   fn read(text: Str) -> Prize? {
     number = text.strip_suffix("%") else return :top_places(try Places.of(try text.to_int()))
-    percent = try Percent.read(number)
+    percent = try DecimalPercent.read(number)
     :top_share(try Share.of(percent.units))
   }
 }
 
-type Percent = Decimal(2)
+// A share as people write it, such as 0.25. Its units are hundredths of a percent.
+type DecimalPercent = Decimal(2)
 
-pub fn percent_text(hundredths: Int) -> Text { Percent.units(hundredths).text() }
+pub fn percent_text(hundredths: Int) -> Text { DecimalPercent.units(hundredths).text() }

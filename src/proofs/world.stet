@@ -37,6 +37,8 @@ proof fn sources_add_up(world: World, sources: [summary.Source], mark: Int) {
 }
 
 // An answer's leaders are chosen from each player of the servers that it lists, and nobody else.
+// README.md's promise about leaders rests on this. Nothing calls it, since a public lemma is proved
+// for every answer by itself, so don't remove it as unused.
 pub proof fn leads_listed_servers(world: World, answer: Summary, player: Player) {
   require world.is_origin_of(answer)
   claim answer.leaders.players.count_of(player)
