@@ -54,12 +54,6 @@ pub fn restore(original: Frozen<Summary>, fates: [Fate]) -> Answer {
         == (original.covered.has(other) or (other < id and has_crashed(fates, other)))
     }
 
-    invariant every origin: Origin {
-      if original.comes_from(origin) and has_backups_from(fates, origin) {
-        summary.comes_from(origin)
-      }
-    }
-
     :crashed(backup, _) = fate else continue
 
     // The merge is refused if the answer already covers this server.

@@ -95,6 +95,8 @@ fn rank_every_score(world: World, among: [ServerId]) -> List<Int> {
   var ahead = 0
   for score in reverse 0..ranks.size {
     invariant ahead == world.players_above(among, score - 1)
+
+    // The one list holds counts below this score, and ranks from it up.
     invariant every lower in 0..score { ranks[lower] == players_at(world, among, lower) }
     invariant every done in score..ranks.size {
       ranks[done] == 1 + world.players_above(among, done)
