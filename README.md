@@ -1,13 +1,18 @@
 # Your Rank Among Millions
 
-Simulated game servers tell a player's worldwide standing without collecting every score in one
-place. Each server builds a q-digest of its scores: a tree of score ranges, with thinly populated
+This command simulates game servers that tell a player's worldwide rank, percentile and prize
+cutoffs without collecting every score in one place. Use it to see how tight those answers are, and
+what becomes of them when servers crash or messages are lost.
+
+Each server builds a q-digest of its scores, which is a tree of score ranges with thinly populated
 ranges folded into wider ones. The servers swap and merge these in doubling rounds, and turn to
 substitutes when a partner goes silent. The command makes up the scores and faults, and prints each
 answer's bounds and the servers that it covers, with the truth beside it for comparison.
 
 ## Running it
 `stet build` writes the program to tmp/main. By default it runs 64 servers with 2,000,000 players.
+This run has eight servers, two of which crash. It asks for the rank of a score of 250,000, and for
+the score that it takes to be in the top 1%.
 
     $ tmp/main --servers 8 --crash 5 --crash 2@45ms --score 250000 --prize 1%
     Messages: 98 sent, 0 lost, 0 duplicated
@@ -24,7 +29,9 @@ answer's bounds and the servers that it covers, with the truth beside it for com
        Prize  Places        Cutoff score  True cutoff
       top 1%  17,500  406,250 to 437,499      419,845
 
-Server 2 had passed its summary on before it crashed, so its players still count. Also try:
+Server 2 had passed its summary on before it crashed, so its players still count. Faults can
+also leave the servers with different answers, each of which is right for the servers that it lists.
+Here are some other runs to try:
 
     tmp/main --crashes 6 --loss 10 --duplicates 5   # random faults, which may split the answers
     tmp/main --crash 0-31 --crashes 10              # lose a rack, and ten more servers
@@ -110,61 +117,32 @@ One process holds every server's scores and summaries, so the command refuses a 
 - `--servers` × (min(`--ranges`, `--players`) + min(`--leaders`, `--players`)) is at most 4,096,000.
   So the default ranges allow 2,048 servers with no leaders, or 62,000 leaders on 64 servers.
 
-An allowed run may still be too large for your machine. These were measured on 4 cores, with no
-faults. Faults that split the fleet into many different answers can make a run much slower.
+An allowed run may still be too large or too slow for your machine. These runs were all measured on
+one machine with 4 cores.
 
-| `--servers` | `--players` | `--ranges` | Peak memory | Time |
-|-:|-:|-:|-:|-:|
-| 64 | 2,000,000 | 2,000 | 0.1 GB | 0.7 s |
-| 2,048 | 2,000,000 | 2,000 | 6.2 GB | 26 s |
-| 4,096 | 2,000,000 | 1,000 | 6.9 GB | 29 s |
-| 4,096 | 1,000 | 2⁶³ − 1 | 5.0 GB | 7 s |
-| 1 | 200,000,000 | 4,096,000 | 3.2 GB | 33 s |
-| 64 | 200,000,000 | 2,000 | 1.9 GB | 14 s |
-| 64 | 200,000,000 | 64,000 | 3.8 GB | 26 s |
-| 4,096 | 200,000,000 | 1,000 | 5.2 GB | 51 s |
+| Options | Peak memory | Time |
+|-|-:|-:|
+| The defaults | 0.1 GB | 1 s |
+| `--servers 2048` | 6.2 GB | 26 s |
+| `--servers 4096 --players 200000000 --ranges 1000` | 5.2 GB | 66 s |
+| `--players 200000000 --leaders 62000 --board 62000` | 2.5 GB | 22 s |
+| `--servers 512 --players 0 --crash 0-255 --tries 1000` | 0.01 GB | 12 s |
+| `--servers 4096 --players 0 --delay 1m` | 2.5 GB | 378 s |
+| `--servers 1024 --crashes 512 --loss 100 --tries 1 --restore` | 1.2 GB | 183 s |
 
-These have leaders, and a board of them all. Each but the first is at the last limit.
-
-| `--servers` | `--players` | `--ranges` | `--leaders` | Peak memory | Time |
-|-:|-:|-:|-:|-:|-:|
-| 64 | 2,000,000 | 2,000 | 1,000 | 0.1 GB | 0.9 s |
-| 4,096 | 2,000,000 | 1 | 999 | 0.9 GB | 3 s |
-| 4,096 | 2,000,000 | 500 | 500 | 3.5 GB | 17 s |
-| 4,096 | 500 | 2,000 | 2⁶³ − 1 | 2.8 GB | 5 s |
-| 1 | 200,000,000 | 1 | 4,095,999 | 3.2 GB | 31 s |
-| 64 | 200,000,000 | 2,000 | 62,000 | 2.5 GB | 19 s |
-| 4,096 | 200,000,000 | 500 | 500 | 4.0 GB | 51 s |
-
-`--restore` costs one merge for each backup that each different answer uses. That's little unless
-many servers crash and faults also split the rest. The last run here makes 262,144 merges, and the
-limits allow 16 times as many.
-
-| Options | Answers | Peak memory | Time without `--restore` | Time with it |
-|-|-:|-:|-:|-:|
-| `--crash 54` | 1 | 0.1 GB | 0.8 s | 0.8 s |
-| `--servers 4096 --players 200000000 --ranges 1000 --crash 1-4095` | 1 | 2.0 GB | 46 s | 48 s |
-| `--servers 2048 --crashes 1024` | 551 | 4.7 GB | 31 s | 69 s |
-| `--servers 1024 --crashes 512 --loss 100 --tries 1` | 512 | 1.1 GB | 20 s | 166 s |
-
-Tries cost real time once a server has crashed, as every one is simulated.
-`--servers 2048 --crash 5 --tries 1000 --score 5` took 43 seconds on a slower machine than these
-tables', though most of that is the size of the fleet. Many crashes cost far more:
-`--servers 512 --players 0 --crash 0-255 --score 5` takes 0.1 s, and 14 s with `--tries 1000`.
-
-`--delay` has no limit, and a long one on a large fleet can take minutes, even with no players.
-`--servers 4096 --players 0 --score 5` takes 0.2 s, and 274 s and 2.5 GB with `--delay 1m`.
-
-A long table of scores or prizes adds little. These have `--prize 1%` up to `--prize 100%`.
-
-| Options | Answers | Time with one question | Time with 100 prizes |
-|-|-:|-:|-:|
-| `--servers 4 --ranges 1000000` | 1 | 1.0 s | 1.0 s |
-| `--servers 512 --delay 2s` | 399 | 3.8 s | 4.6 s |
-| `--servers 1024 --loss 100 --tries 1` | 1,024 | 1.6 s | 1.8 s |
+- **Memory.** A run near the limits can need about 7 GB.
+- **Tries** cost real time once a server has crashed, as every one is simulated, and many crashes
+  cost far more. The run above with 1,000 tries takes 0.1 s with the default six.
+- **A long delay** on a large fleet can take minutes, even with no players, and `--delay` has no
+  limit. The run above with a delay of a minute takes 0.2 s with the default.
+- **Restoring** costs one merge for each backup that each different answer uses. That's little
+  unless many servers crash and faults also split the rest. The last run above takes 2 s without
+  `--restore`. It makes 262,144 merges, and the limits allow 16 times as many.
 
 ## What's proved
-**Summaries,** for any scores, merged in any order:
+`stet prove` checks the program's claims for every possible input.
+
+**Summaries.** These hold for any scores, merged in any order.
 - Compressing a digest keeps its total count exactly, always ends, and leaves it within its limit.
 - Two summaries are merged if and only if they have no server in common. A summary counts each
   server that it lists exactly once, and no other.
@@ -181,7 +159,7 @@ A long table of scores or prizes adds little. These have `--prize 1%` up to `--p
 - Every known player gets an exact rank, and every prize that ends among them gets an exact cutoff.
 - Leaders never widen the q-digest's bounds on a rank or a cutoff.
 
-**Runs,** for any fleet, with any crashes and any lost, repeated or late messages:
+**Runs.** These hold for any fleet, with any crashes and any lost, repeated or late messages.
 - Each answer counts exactly the made-up scores of the servers that it lists, and fits `--ranges`.
   The true ranks and cutoffs that the report works out are right for those servers, and are within
   the bounds that it pairs them with.
@@ -210,7 +188,7 @@ A long table of scores or prizes adds little. These have `--prize 1%` up to `--p
   `--loss`, `--duplicates` and `--delay`. The report sorts its answers by how many servers they
   cover.
 
-**Where the proofs stop:**
+**Where the proofs stop.**
 - They end at each answer's numbers. That every answer is printed, and under the names of the
   servers that gave it, is only tested, with or without `--restore`. So is the rest of the text.
 - They're about this simulated network, in which alarms ring on time and no message is forged.
@@ -222,27 +200,28 @@ A long table of scores or prizes adds little. These have `--prize 1%` up to `--p
   the report aren't.
 
 ## What's only tested
-- Reading the options. That includes accepting every run that's within the limits and has enough
-  servers left for `--crashes`, and each refusal's message and exit code.
-- That `--seed` chooses the faults and scores, that `--crashes` can pick any server that isn't named,
-  and the times of those crashes.
-- That the network really loses, repeats and delays messages as often as it's told to.
-- Exactly when a server retries, that it uses all of its tries before it turns to a substitute, and
-  that it sends a summary that was asked for early as soon as it has it.
-- That servers with the same coverage before restoring have the same answer, and that the report
-  prints each different answer once, with the servers that hold it.
-- That the time given for the last answer is when the last survivor finished.
-- The report's text: its tables, its lists of servers, and putting each number in the right place.
-  That includes taking a prize's percentage of the players that the answer covers, and giving each
-  answer a board of its own leaders, with as many rows as `--board` asks for.
-- That `--leaders` leaves the ranges, messages, times, coverage and trace as they are without it.
-- That `--restore` merges the backups lowest number first, and leaves the trace and the lines above
-  the first answer as they are without it. Also that nothing is restored without the flag.
-- That the default run's error is about half a percent. The proved limit there is 4%.
-- That a long table takes at most about twice as long as one question, with `--leaders` or
-  `--restore` too.
-- That runs at the limits finish. `PROGRAM=tmp/main slow/limits.sh` takes about four minutes,
-  so it's run by hand.
+`stet test --scripts` tries these on examples and generated inputs, and no proof covers them.
+- The options are read correctly. Every run that's within the limits and has enough servers left for
+  `--crashes` is accepted, and each refusal has the right message and exit code.
+- `--seed` chooses the faults and scores. `--crashes` can pick any server that isn't named, and its
+  crashes come while the rounds are going on.
+- The network really loses, repeats and delays messages as often as it's told to.
+- A server retries on time, and uses all of its tries before it turns to a substitute. If it's asked
+  for a summary early, it sends that as soon as it has it.
+- Servers with the same coverage before restoring have the same answer, and the report prints each
+  different answer once, with the servers that hold it.
+- The time given for the last answer is when the last survivor finished.
+- The report's tables and lists of servers have each number in the right place. A prize's percentage
+  is taken of the players that the answer covers. Each answer has a board of its own leaders, with
+  as many rows as `--board` asks for.
+- `--leaders` leaves the ranges, messages, times, coverage and trace as they are without it.
+- `--restore` merges the backups lowest number first, and leaves the trace and the lines above the
+  first answer as they are without it. Nothing is restored without the flag.
+- The default run's error is about half a percent, where the proved limit is 4%.
+- A long table of scores or prizes takes at most about twice as long as one question, with
+  `--leaders` or `--restore` too.
+- Runs at the limits finish. That test is `PROGRAM=tmp/main slow/limits.sh`, which takes about four
+  minutes, so it's run by hand.
 
 ## The code
 | In src/ | What it holds |
@@ -253,8 +232,15 @@ A long table of scores or prizes adds little. These have `--prize 1%` up to `--p
 | rounds, server | The rules that each server follows |
 | standing | Percentiles and prizes |
 | world, crashes | The made-up scores and crashes |
-| truth | The true ranks and cutoffs that are shown beside an answer |
-| agenda, network | The simulation. The claims about a whole run are on `network.run` |
+| agenda, network | The simulation, with the claims about a whole run on `network.run` |
 | backups | Restoring crashed servers to an answer |
-| report, main | The command |
+| groups | A run's different answers, in order, and the servers that gave each |
+| truth | The true ranks and cutoffs that are shown beside an answer |
+| estimate | An answer's bounds, paired with the truth that they hold |
+| report | The text that's printed |
+| main | The options, and the steps of a run |
 | setting, proofs/ | What the servers' and the network's proofs ask of each other, and the lemmas |
+
+Each module's tests are in the .tests file beside it, and src/model.tests has the plain model that
+they share. The tests of the whole command are in src/command/, by subject. The scripts in test/ run
+the built program.
